@@ -1,0 +1,81 @@
+// The solids that can hide the sun. The spot is the origin, and the ground is level.
+import ./vector { Vector }
+
+// A place on the ground, in metres from the spot.
+pub data Point { east: F64, north: F64 }
+
+// An upright rectangle that stands on the ground, such as a fence or one side of a house.
+pub data Panel { from: Point, to: Point, height: F64 }
+
+// A tree's crown, which is a ball that may be stretched or flattened vertically.
+pub data Crown { centre: Vector, radius: F64, half_height: F64 }
+
+pub type Shape = panels(List<Panel>) | crown(Crown)
+
+// Whether the shape is in the way of a ray from the spot toward `sun`, which is above the horizon.
+pub fn Shape.hides(self, sun: Vector) -> Bool {
+  match self {
+    :panels(panels) => panels.any(panel => panel.hides(sun))
+    :crown(crown) => crown.hides(sun)
+  }
+}
+
+// Positive if `b` is anticlockwise from `a`, as seen from above the spot.
+fn cross(a: Point, b: Point) -> F64 { a.east * b.north - a.north * b.east }
+
+// The same panel, running anticlockwise around the spot.
+pub fn Panel.anticlockwise(self) -> Panel {
+  if cross(@from, @to) < 0.0 { Panel { from: @to, to: @from, height: @height } } else { self }
+}
+
+fn Panel.hides(self, sun: Vector) -> Bool {
+  Panel { from, to, height } = @anticlockwise()
+  heading = Point { east: sun.east, north: sun.north }
+
+  // Two panels that share a corner make the same test of it, so no light leaks between them.
+  past_start = cross(from, heading)
+  before_end = cross(heading, to)
+  if past_start < 0.0 or before_end < 0.0 { return false }
+
+  // The ray meets the panel's plane at sun * cross(from, to) / (past_start + before_end).
+  sun.up * cross(from, to) < height * (past_start + before_end)
+}
+
+// The distance from the spot to the nearest point of the panel.
+pub fn Panel.distance(self) -> F64 {
+  east = @to.east - @from.east
+  north = @to.north - @from.north
+  if @from.east * east + @from.north * north >= 0.0 { return @from.east.hypot(@from.north) }
+  if @to.east * east + @to.north * north <= 0.0 { return @to.east.hypot(@to.north) }
+  cross(@from, @to).abs() / east.hypot(north)
+}
+
+// The sides of a flat-topped building. A ray that rises from outside can only enter by one of them.
+pub fn sides(corners: [Point], height: F64) -> List<Panel> {
+  List.filled_by(corners.size, index => {
+    Panel { from: corners[index], to: corners[(index + 1) % corners.size], height }
+  })
+}
+
+// Whether the spot is inside a closed ring of panels.
+pub fn surrounds_spot(ring: [Panel]) -> Bool {
+  crossings_to_east = ring.count(side => {
+    Panel { from, to, .. } = side.anticlockwise()
+    from.north <= 0.0 < to.north
+  })
+
+  crossings_to_east % 2 == 1
+}
+
+// Rescales a vector to the space in which this crown is a ball of radius 1.
+fn Crown.to_ball(self, v: Vector) -> Vector {
+  Vector { east: v.east / @radius, north: v.north / @radius, up: v.up / @half_height }
+}
+
+fn Crown.hides(self, sun: Vector) -> Bool {
+  centre = @to_ball(@centre)
+  ray = @to_ball(sun)
+  nearest = centre.dot(ray) / ray.dot(ray)
+  miss = centre.plus(ray.times(-nearest))
+  nearest > 0.0 and miss.dot(miss) < 1.0
+}

@@ -54,7 +54,11 @@ pub fn judge_minute(obstacles: [Obstacle], month: Month, sun: Vector) -> Minute 
     result.light_without(index) == light_among(obstacles.without(index), month, sun)
   }
 
-  claim if result.culprit is some(culprit) { culprit.index < obstacles.size }
+  // An obstacle is only blamed if the minute would be brighter without it.
+  claim if result.culprit is some(culprit) {
+    culprit.index < obstacles.size
+      and (result.light, culprit.light_without) is (:shaded, :sunny | :dappled) | (:dappled, :sunny)
+  }
 
   judge(obstacles.map(obstacle => obstacle.lets_through(month, sun)))
 }

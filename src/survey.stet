@@ -1,0 +1,78 @@
+// Counts minutes of light, and what removing each obstacle would restore.
+import ./calendar { Month }
+import ./light { Light, Obstacle, judge_minute, light_among }
+import ./vector { Vector }
+
+// A number of minutes in each kind of light.
+pub data Tally { sunny: Int = 0, dappled: Int = 0, shaded: Int = 0 }
+
+pub fn Tally.total(self) -> Int { @sunny + @dappled + @shaded }
+
+fn Tally.count(edit self, light: Light) {
+  match light {
+    :sunny => @sunny += 1
+    :dappled => @dappled += 1
+    :shaded => @shaded += 1
+  }
+}
+
+// How the minutes would change without one obstacle. A minute that would go from shaded to sunny
+// is in both numbers, and one that would go from or to dappled is in just one.
+pub data Credit { more_sun: Int = 0, less_shade: Int = 0 }
+
+// The light that would be restored, in half minutes, as dappled light is worth half of full sun.
+pub fn Credit.half_minutes(self) -> Int { @more_sun + @less_shade }
+
+// The credits are in the order of the obstacles.
+pub data Survey { tally: Tally, credits: List<Credit> }
+
+pub spec fn minutes_of(light: Light, obstacles: [Obstacle], month: Month, suns: [Vector]) -> Int {
+  suns.count(sun => light_among(obstacles, month, sun) == light)
+}
+
+// Whether a credit is the difference between surveys with and without that obstacle.
+spec fn is_earned(
+  credit: Credit,
+  obstacles: [Obstacle],
+  index: Int,
+  month: Month,
+  suns: [Vector],
+) -> Bool {
+  others = obstacles.without(index)
+  credit.more_sun
+      == minutes_of(:sunny, others, month, suns) - minutes_of(:sunny, obstacles, month, suns)
+    and credit.less_shade
+      == minutes_of(:shaded, obstacles, month, suns) - minutes_of(:shaded, others, month, suns)
+}
+
+// Surveys one minute for each position of the sun.
+pub fn survey(obstacles: [Obstacle], month: Month, suns: [Vector]) -> Survey {
+  claim result.tally.total() == suns.size
+  claim result.tally.sunny == minutes_of(:sunny, obstacles, month, suns)
+  claim result.tally.dappled == minutes_of(:dappled, obstacles, month, suns)
+  claim result.tally.shaded == minutes_of(:shaded, obstacles, month, suns)
+  claim result.credits.size == obstacles.size
+  claim every index, credit in result.credits { is_earned(credit, obstacles, index, month, suns) }
+
+  // Together, the obstacles are never credited with more light than the spot has lost.
+  claim result.credits.sum(credit => credit.more_sun) <= result.tally.dappled + result.tally.shaded
+  claim result.credits.sum(credit => credit.less_shade) <= result.tally.shaded
+
+  var tally = Tally {}, credits = List.filled(obstacles.size, Credit {})
+  for at, sun in suns {
+    invariant credits.size == obstacles.size
+    invariant every index, credit in credits {
+      is_earned(credit, obstacles, index, month, suns[..at])
+    }
+
+    minute = judge_minute(obstacles, month, sun)
+    tally.count(minute.light)
+    if minute.culprit is some(culprit) {
+      edit credit = credits[culprit.index]
+      if culprit.light_without is :sunny { credit.more_sun += 1 }
+      if minute.light is :shaded { credit.less_shade += 1 }
+    }
+  }
+
+  Survey { tally, credits }
+}

@@ -29,3 +29,30 @@ pub fn Date.day_of_year(self) -> Int { Month.all[..Int(@month)].sum(month => mon
 expect Date { month: :jan, day: 1 }.day_of_year() == 1
 expect Date { month: :mar, day: 1 }.day_of_year() == 60
 expect Date { month: :dec, day: 31 }.day_of_year() == 365
+
+// Reads a month's full name or its first three letters, in either case.
+fn parse_month(text: Str) -> Month? {
+  word = text.trim()
+  Month.all.first_where(month => {
+    word.equals_no_case_ascii(month.title) or word.equals_no_case_ascii(month.name)
+  })
+}
+
+// Reads months such as "May-Oct" or "Jan, Jun-Aug", in calendar order. A range includes both of its
+// ends, and may run over the new year.
+pub fn parse_months(text: Str) -> List<Month>? {
+  var chosen = [false; 12]
+  for range in text.replace("–", "-").split(',') {
+    (start, end) = range.cut('-')
+    first = Int(try parse_month(start))
+    last = Int(try parse_month(end else start))
+    for step in 0..=(last - first).floor_mod(12) { chosen[(first + step) % 12] = true }
+  }
+
+  Month.all.filter(month => chosen[Int(month)])
+}
+
+expect parse_months("may-July") == [:may, :jun, :jul]
+expect parse_months("Nov – Feb") == [:jan, :feb, :nov, :dec]
+expect parse_months("Sep, Mar-Mar, Sep") == [:mar, :sep]
+expect parse_months(each("", "May-", "May-Jun-Jul", "Mai", "5-10", "May,")) is none

@@ -1,6 +1,8 @@
 // The solids that can hide the sun. The spot is the origin, and the ground is level.
 import ./vector { Vector }
 
+pub const millimetre = 0.001
+
 // A place on the ground, in metres from the spot.
 pub data Point { east: F64, north: F64 }
 
@@ -65,6 +67,24 @@ pub fn surrounds_spot(ring: [Panel]) -> Bool {
   })
 
   crossings_to_east % 2 == 1
+}
+
+pub fn Point.relative_to(self, origin: Point) -> Point {
+  Point { east: @east - origin.east, north: @north - origin.north }
+}
+
+// Whether the ends of `other` are clearly on opposite sides of this panel's line. Without the
+// margin, rounding could make two sides that are in line seem to cross.
+fn Panel.separates(self, other: Panel) -> Bool {
+  along = @to.relative_to(@from)
+  margin = millimetre * (along.east * along.east + along.north * along.north).sqrt()
+  a = cross(along, other.from.relative_to(@from))
+  b = cross(along, other.to.relative_to(@from))
+  min(a, b) < -margin and max(a, b) > margin
+}
+
+pub fn crosses_itself(ring: [Panel]) -> Bool {
+  ring.any(a => ring.any(b => a.separates(b) and b.separates(a)))
 }
 
 // Rescales a vector to the space in which this crown is a ball of radius 1.

@@ -52,3 +52,15 @@ test "a panel's distance is to its nearest point" {
   expect Panel { from: point(9.0, 4.0), to: point(3.0, 4.0), height: 1.0 }.distance() == 5.0
   expect Panel { from: point(3.0, 4.0), to: point(3.0, 4.0), height: 1.0 }.distance() == 5.0
 }
+
+test "a horseshoe's sides don't cross, however it's turned" {
+  horseshoe = [(0, 0), (9, 0), (9, 7), (6, 7), (6, 3), (3, 3), (3, 7), (0, 7)]
+  for tenths in 0..3600 {
+    turn = direction(F64(tenths) / 10.0, 0.0)
+    corners = horseshoe.map(((x, y)) => {
+      point(F64(x) * turn.north + F64(y) * turn.east, F64(y) * turn.north - F64(x) * turn.east)
+    })
+
+    expect not crosses_itself(sides(corners, 3.0))
+  }
+}

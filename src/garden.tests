@@ -1,0 +1,90 @@
+fn with_obstacle(entry: Str) -> Garden {
+  read(`{"latitude": 50, "spot": [10, 20], "obstacles": [` + entry + "]}")
+}
+
+fn wall(fields: Str) -> Obstacle {
+  with_obstacle(`{"type": "wall", "name": "W", "height": 2, ` + fields + "}").obstacles[0]
+}
+
+fn building(corners: Str) -> Obstacle {
+  with_obstacle(
+    `{"type": "building", "name": "B", "height": 5, "corners": ` + corners + "}"
+  ).obstacles[0]
+}
+
+fn tree(fields: Str) -> Obstacle {
+  start = `{"type": "tree", "name": "T", "at": [13, 16], "height": 9, "spread": 4, `
+  with_obstacle(start + fields + "}").obstacles[0]
+}
+
+test "only the latitude is needed" {
+  expect read(`{"latitude": -33.9}`) == Garden { name: "Sun paths", latitude: -33.9, obstacles: [] }
+}
+
+test "positions are measured from the spot" {
+  panel = Panel {
+    from: Point { east: -1.0, north: 2.0 },
+    to: Point { east: 4.0, north: 3.0 },
+    height: 2.0,
+  }
+
+  expect wall(`"from": [9, 22], "to": [14, 23]`)
+    == Obstacle { name: "W", kind: :wall, shape: :panels([panel]) }
+}
+
+test "a crown starts a third of the way up, unless the file says where" {
+  centre = Vector { east: 3.0, north: -4.0, up: 6.0 }
+  expect tree(`"leaves": "never"`).shape == :crown(Crown { centre, radius: 2.0, half_height: 3.0 })
+  expect tree(`"leaves": "never", "crown_base": 0`).shape
+    == :crown(Crown { centre: Vector { ..centre, up: 4.5 }, radius: 2.0, half_height: 4.5 })
+}
+
+test "leaves are given as months, or by a word" {
+  expect tree(`"leaves": "Dec-Jan"`).kind == :tree([:jan, :dec])
+  expect tree(`"leaves": "Evergreen"`).kind == :tree(Month.all)
+  expect tree(`"leaves": "never"`).kind == :tree([])
+}
+
+test "the spot may be in a building's courtyard" {
+  horseshoe = building("[[8,18],[12,18],[12,22],[11,22],[11,19],[9,19],[9,22],[8,22],[8,18]]")
+  expect horseshoe.kind == :building
+}
+
+test "an impossible obstacle is refused" {
+  expect wall(`"from": [1, 1], "to": [1, 1]`) fails BadObstacle {
+    number: 1,
+    name: "W",
+    problem: :wall_has_no_length,
+  }
+
+  expect wall(`"from": [9.7, 19.9], "to": [10.6, 20.2]`) fails BadObstacle {
+    problem: :touches_spot,
+    ..,
+  }
+
+  expect building("[[10,20],[12,20],[12,22]]") fails BadObstacle { problem: :touches_spot, .. }
+  expect building("[[0,0],[30,0],[10,40]]") fails BadObstacle { problem: :surrounds_spot, .. }
+  expect building("[[0,0],[2,0],[0,2],[2,2]]") fails BadObstacle { problem: :sides_cross, .. }
+  expect tree(`"leaves": "May", "crown_base": 9`) fails BadObstacle { problem: :crown_too_high, .. }
+  expect tree(`"leaves": "summer"`) fails BadObstacle { problem: :unknown_leaves, .. }
+}
+
+test "a number out of range, a missing field or a misspelled one is refused" {
+  expect read(each(`{"latitude": 90.1}`, `{"latitude": "NaN"}`, "\{}")) fails json.Error {
+    path: "latitude",
+    ..,
+  }
+
+  expect read(`{"latitude": 0, "spot": [1e300, 0]}`) fails json.Error { path: "spot[0]", .. }
+  expect building("[[0,0],[1,1]]") fails json.Error { path: "obstacles[0].corners", .. }
+  expect tree(`"crown_base": 1`) fails json.Error { path: "obstacles[0].leaves", .. }
+  expect tree(`"leaves": "May", "crown_base": -1`) fails json.Error {
+    path: "obstacles[0].crown_base",
+    ..,
+  }
+
+  expect tree(`"leaves": "May", "crownbase": 1`) fails json.Error {
+    path: "obstacles[0].crownbase",
+    ..,
+  }
+}

@@ -20,6 +20,10 @@ fn Tally.count(edit self, light: Light) {
 // is in both numbers, and one that would go from or to dappled is in just one.
 pub data Credit { more_sun: Int = 0, less_shade: Int = 0 }
 
+pub fn Credit.plus(self, other: Credit) -> Credit {
+  Credit { more_sun: @more_sun + other.more_sun, less_shade: @less_shade + other.less_shade }
+}
+
 // The light that would be restored, in half minutes, as dappled light is worth half of full sun.
 pub fn Credit.half_minutes(self) -> Int { @more_sun + @less_shade }
 

@@ -1,0 +1,42 @@
+// Surveys a garden on every day of the year.
+import ./calendar { Date, Month }
+import ./garden { Garden }
+import ./sun
+import ./survey { Credit, Survey, Tally }
+
+pub type Day { pub readonly date: Date, pub readonly daylight: Int, pub readonly tally: Tally }
+  // Sunny, dappled and shaded minutes add up exactly to each day's daylight.
+  claim @tally.sunny + @tally.dappled + @tally.shaded == @daylight
+
+// The credits are for the whole month, in the order of the obstacles.
+pub data MonthSurvey { month: Month, days: List<Day>, credits: List<Credit> }
+
+pub data Year { months: List<MonthSurvey> }
+
+pub fn survey_year(garden: Garden) -> Year {
+  Year { months: Month.all.map(month => survey_month(garden, month)) }
+}
+
+fn survey_month(garden: Garden, month: Month) -> MonthSurvey {
+  var days = List<Day>(), credits = List.filled(garden.obstacles.size, Credit {})
+  for date in month.dates() {
+    suns = sun.daylight(garden.latitude, date)
+    found = survey.survey(garden.obstacles, month, suns)
+    days.push(Day { date, daylight: suns.size, tally: found.tally })
+    for index, credit in found.credits { credits[index] = credits[index].plus(credit) }
+  }
+
+  MonthSurvey { month, days, credits }
+}
+
+// The minutes of every day, as CSV.
+pub fn Year.daily_table(self) -> Text {
+  var table = "month,day,daylight,sunny,dappled,shaded\n"
+  for day in @months.flat_map(month => month.days) {
+    Tally { sunny, dappled, shaded } = day.tally
+    date = "{day.date.month.short_title()},{day.date.day}"
+    table.add("{date},{day.daylight},{sunny},{dappled},{shaded}\n")
+  }
+
+  table
+}

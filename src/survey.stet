@@ -80,3 +80,20 @@ pub fn survey(obstacles: [Obstacle], month: Month, suns: [Vector]) -> Survey {
 
   Survey { tally, credits }
 }
+
+// The positions of the obstacles that take away the most light. There are several if they tie, and
+// none if no single removal would restore any.
+pub fn biggest_takers(credits: [Credit]) -> List<Int> {
+  claim every index in result { 0 <= index < credits.size }
+  claim every index, credit in credits {
+    result.has(index)
+      == (credit.half_minutes() > 0
+        and credits.all(other => other.half_minutes() <= credit.half_minutes()))
+  }
+
+  most = credits.map(credit => credit.half_minutes()).max() else return []
+  if most <= 0 { return [] }
+  List
+    .filled_by(credits.size, index => index)
+    .filter(index => credits[index].half_minutes() == most)
+}

@@ -34,3 +34,15 @@ test "two walls that hide the same sky are credited with nothing" {
   expect at_equator([screen(:wall, 1.0), screen(:wall, 2.0)])
     == Survey { tally: Tally { sunny: 360, shaded: 360 }, credits: [Credit {}, Credit {}] }
 }
+
+test "the biggest taker is found by light, where dappled counts half" {
+  bare_tree = Credit { more_sun: 100 }
+  expect biggest_takers([bare_tree, Credit { more_sun: 51, less_shade: 51 }]) == [1]
+  expect biggest_takers([bare_tree, Credit { more_sun: 49, less_shade: 49 }]) == [0]
+  expect biggest_takers([bare_tree, Credit {}, Credit { more_sun: 50, less_shade: 50 }]) == [0, 2]
+}
+
+test "nothing is named if no removal would restore any light" {
+  expect biggest_takers([]) == []
+  expect biggest_takers([Credit {}, Credit {}]) == []
+}

@@ -23,10 +23,42 @@ fn survey_month(garden: Garden, month: Month) -> MonthSurvey {
     suns = sun.daylight(garden.latitude, date)
     found = survey.survey(garden.obstacles, month, suns)
     days.push(Day { date, daylight: suns.size, tally: found.tally })
-    for index, credit in found.credits { credits[index] = credits[index].plus(credit) }
+    add_credits(edit credits, found.credits)
   }
 
   MonthSurvey { month, days, credits }
+}
+
+pub fn MonthSurvey.tally(self) -> Tally {
+  claim result.sunny + result.dappled + result.shaded == @days.sum(day => day.daylight)
+
+  Tally {
+    sunny: @days.sum(day => day.tally.sunny),
+    dappled: @days.sum(day => day.tally.dappled),
+    shaded: @days.sum(day => day.tally.shaded),
+  }
+}
+
+pub fn Year.tally(self) -> Tally {
+  tallies = @months.map(month => month.tally())
+  Tally {
+    sunny: tallies.sum(tally => tally.sunny),
+    dappled: tallies.sum(tally => tally.dappled),
+    shaded: tallies.sum(tally => tally.shaded),
+  }
+}
+
+// Each obstacle's credit for the whole year.
+pub fn Year.credits(self) -> List<Credit> {
+  var totals = copy @months[0].credits
+  for month in @months[1..] { add_credits(edit totals, month.credits) }
+  totals
+}
+
+fn add_credits(edit totals: List<Credit>, more: [Credit]) {
+  require totals.size == more.size
+
+  for index, credit in more { totals[index] = totals[index].plus(credit) }
 }
 
 // The minutes of every day, as CSV.

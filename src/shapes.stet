@@ -99,3 +99,18 @@ fn Crown.hides(self, sun: Vector) -> Bool {
   miss = centre.plus(ray.times(-nearest))
   nearest > 0.0 and miss.dot(miss) < 1.0
 }
+
+// A ray from the spot that just touches the crown. As `angle` turns, it goes around the crown's
+// edge.
+pub fn Crown.grazing_ray(self, angle: F64) -> Vector {
+  centre = @to_ball(@centre)
+  bearing = centre.east.atan2(centre.north).to_degrees()
+  altitude = centre.up.atan2(centre.east.hypot(centre.north)).to_degrees()
+  sideways = vector.direction(bearing + 90.0, 0.0).times(angle.cos())
+  upward = vector.direction(bearing, altitude + 90.0).times(angle.sin())
+
+  // The crown is above the ground, so the spot is at least 1 from the ball's centre.
+  tangent_length = (centre.dot(centre) - 1.0).sqrt()
+  ray = vector.direction(bearing, altitude).times(tangent_length).plus(sideways).plus(upward)
+  Vector { east: ray.east * @radius, north: ray.north * @radius, up: ray.up * @half_height }
+}

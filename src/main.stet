@@ -4,12 +4,14 @@ import json
 import scan
 import system
 import ./garden { BadObstacle, Garden }
+import ./page
 import ./year
 
-// Totals the direct light that one spot in a garden gets.
+// Draws the sun's paths over one spot in a garden, as SVG.
 data Options {
   garden: cli.FileOrDash,  // the garden, as JSON, or - for standard input
   out: cli.File?,          // where to save the result, instead of printing it
+  days: Bool,              // list each day's minutes as CSV, instead of drawing
 }
 
 Options is cli.Cli { garden as "GARDEN", out as "-o --out" }
@@ -44,7 +46,7 @@ fn run(options: Options) {
     fail Failure.write_failed("--out is the garden file itself")
   }
 
-  output = year.survey_year(plan).daily_table()
+  output = if options.days { year.survey_year(plan).daily_table() } else { page.draw(plan) }
   io.save_or_print(options.out?.path(), add => add(output)) catch e {
     fail Failure.write_failed("{e}")
   }

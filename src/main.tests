@@ -22,7 +22,7 @@ fn failure(exit_code: u8, message: Str) -> CommandResult {
 
 test "the table has a row for each day, and follows the leaves" with scenarios {
   with_tool(() => {
-    rows = run_command("equator.json").stdout.lines()
+    rows = run_command("equator.json --days").stdout.lines()
     expect rows.size == 366
     expect rows[0] == "month,day,daylight,sunny,dappled,shaded"
     expect rows[59] == "Feb,28,720,0,0,720"
@@ -36,6 +36,7 @@ test "it reads standard input, and saves what it would have printed" with scenar
   with_tool(() => {
     expect run_command("- -o result", input: equator) == CommandResult {}
     expect read_file("result") == run_command("equator.json").stdout
+    expect (read_file("result") else "").starts_with("<svg ")
   })
 }
 

@@ -4,7 +4,10 @@ set -eu
 
 london="$(dirname "$0")/../examples/london.json"
 
-"$PROGRAM" "$london" -o days.csv
+"$PROGRAM" "$london" -o chart.svg
+python3 -c 'import xml.dom.minidom as xml; xml.parse("chart.svg")'
+
+"$PROGRAM" "$london" --days -o days.csv
 awk -F, 'NR > 1 && $3 == $4 + $5 + $6 { good++ } END { exit good != 365 }' days.csv
 
 code=0

@@ -1,0 +1,40 @@
+// Lays out the whole picture.
+import markup
+import unicode
+import ./garden { Garden }
+import ./sky_chart
+import ./sun { Latitude }
+import ./svg
+
+const style: Html = embed "style.html"
+const margin = 40.0
+const width = 940
+const height = 1040
+
+pub fn draw(garden: Garden) -> Text {
+  title = svg.text("title", margin, 48.0, unicode.truncate(garden.name, 50))
+  subtitle = svg.text("quiet", margin, 80.0, describe(garden.latitude))
+  page: Html = """
+    <svg xmlns='http://www.w3.org/2000/svg' width='{width}' height='{height}' viewBox='0 0 {width} {height}'>
+    <title>{garden.name}</title>
+    {style}<rect class='paper' width='100%' height='100%'/>
+    {title}{subtitle}{sky_chart.draw(garden)}</svg>
+
+    """
+
+  page.xml()
+}
+
+fn describe(latitude: Latitude) -> Text {
+  side = if latitude > 0.0 { " N" } else if latitude < 0.0 { " S" } else { "" }
+  "Latitude {latitude.abs().round_to(2)}°{side}. The sun's path on the 15th of each month, in solar time."
+}
+
+expect describe(-33.8688).starts_with("Latitude 33.87° S.")
+expect describe(0.0).starts_with("Latitude 0°.")
+
+test "a name can't add markup, or make the file invalid" {
+  picture = draw(Garden { name: "<b>Tom & Jo\u{1}", latitude: 0.0, obstacles: [] })
+  expect picture.contains("<title>&lt;b&gt;Tom &amp; Jo\u{FFFD}</title>")
+  expect not picture.contains("<b>")
+}

@@ -1,0 +1,35 @@
+import ./shapes { Panel, Point }
+
+fn east_screen(kind: Kind) -> Obstacle {
+  from = Point { east: 1.0, north: -1e6 }
+  panel = Panel { from, to: Point { ..from, north: 1e6 }, height: 1e6 }
+  Obstacle { name: "Screen", kind, shape: :panels([panel]) }
+}
+
+fn count(picture: Html, class: Str) -> Int { picture.text().count("class='{class}'") }
+
+test "an arc is split where its light changes" {
+  suns = sun.daylight(0.0, charted_day(:mar))
+  expect spells([east_screen(:wall)], :mar, suns) == [
+    Spell { light: :shaded, first: 0, size: 360 },
+    Spell { light: :sunny, first: 360, size: 360 },
+  ]
+}
+
+test "each arc is drawn with its own month's leaves" {
+  obstacles: List<Obstacle> = [east_screen(:tree([:apr, :may, :jun]))]
+  chart = draw(Garden { name: "", latitude: 45.0, obstacles })
+  expect (count(chart, "sunny"), count(chart, "dappled"), count(chart, "shaded")) == (12, 9, 3)
+}
+
+test "there are hour lines and arcs only where the sun is up" {
+  london = draw(Garden { name: "", latitude: 51.5, obstacles: [] })
+  expect (count(london, "hour"), count(london, "sunny")) == (17, 12)
+  pole = draw(Garden { name: "", latitude: each(-90.0, 90.0), obstacles: [] })
+  expect (count(pole, "hour"), count(pole, "sunny")) == (24, 6)
+}
+
+test "no two arcs lie on one another" {
+  declinations = Month.all.map(month => sun.declination(charted_day(month))).sorted_by(it => it)
+  for index in 1..12 { expect declinations[index] - declinations[index - 1] > 1.5 }
+}

@@ -1,0 +1,24 @@
+<style>
+text { font: 13px Helvetica, Arial, sans-serif; fill: #2b3140 }
+path { fill: none; stroke-linejoin: round }
+.paper { fill: #fdfbf6 }
+.title { font-size: 28px; font-weight: bold }
+.quiet { fill: #666d7c }
+.sky { fill: #eef5fa }
+.horizon { fill: none; stroke: #2b3140; stroke-width: 1.5 }
+.grid { fill: none; stroke: #2b3140; stroke-opacity: .11 }
+.tick { stroke: #2b3140 }
+.hour { stroke: #2b3140; stroke-opacity: .5; stroke-width: .8 }
+.wall { color: #cf8f74 }
+.building { color: #9c9aa6 }
+.deciduous { color: #9cc56b }
+.evergreen { color: #3f8f6b }
+.obstacle { opacity: .55 }
+.obstacle .edge { stroke: #2b3140; stroke-width: 2 }
+.obstacle .body { fill: currentColor }
+.obstacle .trunk { stroke: #4a3421; stroke-width: 2 }
+path.sunny, path.dappled { stroke: #f5a800; stroke-width: 3.6 }
+path.dappled { stroke: #fff1bf }
+path.dapples { stroke: #d98200; stroke-width: 3.2; stroke-dasharray: 0 6; stroke-linecap: round }
+path.shaded { stroke: #46526e; stroke-width: 1.6 }
+</style>

@@ -2,6 +2,7 @@
 import markup
 import unicode
 import ./garden { Garden }
+import ./labels
 import ./sky_chart
 import ./sun { Latitude }
 import ./svg
@@ -18,7 +19,7 @@ pub fn draw(garden: Garden) -> Text {
     <svg xmlns='http://www.w3.org/2000/svg' width='{width}' height='{height}' viewBox='0 0 {width} {height}'>
     <title>{garden.name}</title>
     {style}<rect class='paper' width='100%' height='100%'/>
-    {title}{subtitle}{sky_chart.draw(garden)}</svg>
+    {title}{subtitle}{sky_chart.draw(garden)}{labels.draw(garden)}</svg>
 
     """
 

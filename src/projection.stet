@@ -1,7 +1,7 @@
 // Flattens the sky onto a disc of radius 1, stereographically. The zenith is the centre and the
 // horizon the rim. North is at the top and east on the right, as on a site plan.
 import math { tau }
-import ./shapes { Crown, Panel, Point, Shape }
+import ./shapes { Crown, Panel, Shape }
 import ./vector { Vector }
 
 // As in SVG, y grows downward.
@@ -24,11 +24,9 @@ pub fn outline(shape: Shape) -> List<List<Mark>> {
   }
 }
 
-fn above(point: Point, up: F64) -> Vector { Vector { east: point.east, north: point.north, up } }
-
 fn panel_outline(panel: Panel) -> List<Mark> {
   Panel { from, to, height } = panel
-  corners = [above(from, 0.0), above(to, 0.0), above(to, height), above(from, height)]
+  corners = [from.raised(0.0), to.raised(0.0), to.raised(height), from.raised(height)]
   var marks = List<Mark>()
   for index, start in corners {
     end = corners[(index + 1) % 4]

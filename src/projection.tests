@@ -1,3 +1,4 @@
+import ./shapes { Point }
 import ./vector { direction }
 
 test "the zenith is the centre, north is up and east is right" {

@@ -6,6 +6,8 @@ pub const millimetre = 0.001
 // A place on the ground, in metres from the spot.
 pub data Point { east: F64, north: F64 }
 
+pub fn Point.raised(self, up: F64) -> Vector { Vector { east: @east, north: @north, up } }
+
 // An upright rectangle that stands on the ground, such as a fence or one side of a house.
 pub data Panel { from: Point, to: Point, height: F64 }
 
@@ -104,7 +106,7 @@ fn Crown.hides(self, sun: Vector) -> Bool {
 // edge.
 pub fn Crown.grazing_ray(self, angle: F64) -> Vector {
   centre = @to_ball(@centre)
-  bearing = centre.east.atan2(centre.north).to_degrees()
+  bearing = centre.bearing()
   altitude = centre.up.atan2(centre.east.hypot(centre.north)).to_degrees()
   sideways = vector.direction(bearing + 90.0, 0.0).times(angle.cos())
   upward = vector.direction(bearing, altitude + 90.0).times(angle.sin())

@@ -70,8 +70,7 @@ fn draw_obstacle(obstacle: Obstacle) -> Html {
 }
 
 fn draw_trunk(top: Vector) -> Html {
-  bearing = top.east.atan2(top.north).to_degrees()
-  svg.path("trunk", [beyond_rim(bearing, 0.0), pixel(top)])
+  svg.path("trunk", [beyond_rim(top.bearing(), 0.0), pixel(top)])
 }
 
 // Where the sun can be at this hour, from one solstice to the other.

@@ -21,4 +21,12 @@ path.sunny, path.dappled { stroke: #f5a800; stroke-width: 3.6 }
 path.dappled { stroke: #fff1bf }
 path.dapples { stroke: #d98200; stroke-width: 3.2; stroke-dasharray: 0 6; stroke-linecap: round }
 path.shaded { stroke: #46526e; stroke-width: 1.6 }
+.middle, .label { text-anchor: middle }
+.label { paint-order: stroke; stroke: #fdfbf6; stroke-width: 3; stroke-linejoin: round }
+.compass { font-size: 20px; font-weight: bold }
+.degrees { font-size: 10px; fill: #666d7c }
+.month { font-size: 12px; font-weight: bold; fill: #9a5b00 }
+.time { font-size: 12px; font-weight: bold }
+.badge rect { fill: #fff; stroke: currentColor; stroke-width: 2.5 }
+.badge text { font-size: 12px; font-weight: bold }
 </style>

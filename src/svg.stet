@@ -23,3 +23,15 @@ pub fn circle(class: Str, centre: Pixel, radius: F64) -> Html {
 pub fn text(class: Str, x: F64, y: F64, words: Str) -> Html {
   "<text class='{class}' x='{number(x)}' y='{number(y)}' dy='.35em'>{words}</text>\n"
 }
+
+// The numbered disc that stands for an obstacle. Long numbers stretch it.
+pub fn badge(class: Str, centre: Pixel, label: Int) -> Html {
+  width = badge_width(label)
+  """
+    <g class='badge {class}'><rect x='{number(centre.x - width / 2.0)}' y='{number(centre.y - 10.0)}' width='{number(width)}' height='20' rx='10'/>
+    {text("middle", centre.x, centre.y, "{label}")}</g>
+
+    """
+}
+
+pub fn badge_width(label: Int) -> F64 { max(20.0, 7.0 * F64("{label}".size) + 6.0) }

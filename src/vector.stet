@@ -15,6 +15,9 @@ pub fn Vector.dot(self, other: Vector) -> F64 {
 
 pub fn Vector.length(self) -> F64 { @dot(self).sqrt() }
 
+// In degrees clockwise from north.
+pub fn Vector.bearing(self) -> F64 { @east.atan2(@north).to_degrees() }
+
 // The bearing is in degrees clockwise from north, and the altitude in degrees above the horizon.
 pub fn direction(bearing: F64, altitude: F64) -> Vector {
   level = altitude.to_radians().cos()

@@ -46,7 +46,8 @@ fn run(options: Options) {
     fail Failure.write_failed("--out is the garden file itself")
   }
 
-  output = if options.days { year.survey_year(plan).daily_table() } else { page.draw(plan) }
+  found = year.survey_year(plan)
+  output = if options.days { found.daily_table() } else { page.draw(plan, found) }
   io.save_or_print(options.out?.path(), add => add(output)) catch e {
     fail Failure.write_failed("{e}")
   }

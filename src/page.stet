@@ -3,23 +3,25 @@ import markup
 import unicode
 import ./garden { Garden }
 import ./labels
+import ./month_bars
 import ./sky_chart
 import ./sun { Latitude }
 import ./svg
+import ./year { Year }
 
 const style: Html = embed "style.html"
 const margin = 40.0
-const width = 940
+const width = 1660
 const height = 1040
 
-pub fn draw(garden: Garden) -> Text {
+pub fn draw(garden: Garden, found: Year) -> Text {
   title = svg.text("title", margin, 48.0, unicode.truncate(garden.name, 50))
   subtitle = svg.text("quiet", margin, 80.0, describe(garden.latitude))
   page: Html = """
     <svg xmlns='http://www.w3.org/2000/svg' width='{width}' height='{height}' viewBox='0 0 {width} {height}'>
     <title>{garden.name}</title>
     {style}<rect class='paper' width='100%' height='100%'/>
-    {title}{subtitle}{sky_chart.draw(garden)}{labels.draw(garden)}</svg>
+    {title}{subtitle}{sky_chart.draw(garden)}{labels.draw(garden)}{month_bars.draw(found)}</svg>
 
     """
 
@@ -35,7 +37,8 @@ expect describe(-33.8688).starts_with("Latitude 33.87° S.")
 expect describe(0.0).starts_with("Latitude 0°.")
 
 test "a name can't add markup, or make the file invalid" {
-  picture = draw(Garden { name: "<b>Tom & Jo\u{1}", latitude: 0.0, obstacles: [] })
+  plan = Garden { name: "<b>Tom & Jo\u{1}", latitude: 0.0, obstacles: [] }
+  picture = draw(plan, year.survey_year(plan))
   expect picture.contains("<title>&lt;b&gt;Tom &amp; Jo\u{FFFD}</title>")
   expect not picture.contains("<b>")
 }

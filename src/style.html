@@ -29,4 +29,15 @@ path.shaded { stroke: #46526e; stroke-width: 1.6 }
 .time { font-size: 12px; font-weight: bold }
 .badge rect { fill: #fff; stroke: currentColor; stroke-width: 2.5 }
 .badge text { font-size: 12px; font-weight: bold }
+.heading { font-size: 18px; font-weight: bold }
+.strong { font-weight: bold }
+.faint { fill: #a9adb6 }
+.end { text-anchor: end }
+.rule { stroke: #2b3140; stroke-width: .8 }
+rect.sunny { fill: #f5a800 }
+rect.dappled { fill: url(#dapples) }
+rect.shaded { fill: #46526e }
 </style>
+<pattern id="dapples" width="5" height="5" patternUnits="userSpaceOnUse" patternTransform="rotate(45)">
+<rect width="5" height="5" fill="#ffe9a3"/><circle cx="2.5" cy="2.5" r="1.3" fill="#d98200"/>
+</pattern>

@@ -35,3 +35,9 @@ pub fn badge(class: Str, centre: Pixel, label: Int) -> Html {
 }
 
 pub fn badge_width(label: Int) -> F64 { max(20.0, 7.0 * F64("{label}".size) + 6.0) }
+
+// A rectangle that starts at `x`, and is centred vertically on `y`.
+pub fn bar(class: Str, x: F64, y: F64, width: F64, height: F64) -> Html {
+  top = number(y - height / 2.0)
+  "<rect class='{class}' x='{number(x)}' y='{top}' width='{number(width)}' height='{number(height)}'/>\n"
+}

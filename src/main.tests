@@ -1,6 +1,7 @@
 // These tests run the real main on a simulated machine.
 import tasks
 import server/scenarios { CommandResult, read_file, run_command, start_command }
+import ./reading { words_in }
 
 const london: [u8] = embed "../examples/london.json"
 
@@ -29,6 +30,19 @@ test "the table has a row for each day, and follows the leaves" with scenarios {
     expect rows[60] == "Mar,1,720,0,360,360"
     expect rows[334] == "Nov,30,720,0,360,360"
     expect rows[335] == "Dec,1,720,0,0,720"
+  })
+}
+
+test "the picture totals each month, and names the biggest taker" with scenarios {
+  with_tool(() => {
+    words = words_in(run_command("equator.json").stdout).join("|")
+    expect words.contains("|Feb|0:00|0:00|0:00|336:00|336:00|Mar|0:00|0:00|186:00|186:00|372:00|")
+    expect words.contains(
+      "|Year|0:00|0:00|1,650:00|2,730:00|4,380:00|Teak takes away the most light|"
+    )
+
+    // Teak alone hides every afternoon. Removing Cliff only turns bare months' mornings to dappled.
+    expect words.contains("|2|Teak|1,365:00|2,190:00|540:00|1|Cliff|825:00|0:00|1,650:00|")
   })
 }
 

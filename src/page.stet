@@ -4,6 +4,7 @@ import unicode
 import ./garden { Garden }
 import ./labels
 import ./month_bars
+import ./ranking
 import ./sky_chart
 import ./sun { Latitude }
 import ./svg
@@ -12,16 +13,21 @@ import ./year { Year }
 const style: Html = embed "style.html"
 const margin = 40.0
 const width = 1660
-const height = 1040
+const chart_bottom = sky_chart.centre.y + sky_chart.radius + 60.0
 
 pub fn draw(garden: Garden, found: Year) -> Text {
   title = svg.text("title", margin, 48.0, unicode.truncate(garden.name, 50))
   subtitle = svg.text("quiet", margin, 80.0, describe(garden.latitude))
+  chart: Html = "{sky_chart.draw(garden)}{labels.draw(garden)}"
+  takers = ranking.draw(garden.obstacles, found.credits(), found.tally())
+
+  // The page grows to list every obstacle.
+  height = svg.number(max(chart_bottom, ranking.bottom(garden.obstacles.size)) + margin)
   page: Html = """
     <svg xmlns='http://www.w3.org/2000/svg' width='{width}' height='{height}' viewBox='0 0 {width} {height}'>
     <title>{garden.name}</title>
     {style}<rect class='paper' width='100%' height='100%'/>
-    {title}{subtitle}{sky_chart.draw(garden)}{labels.draw(garden)}{month_bars.draw(found)}</svg>
+    {title}{subtitle}{chart}{month_bars.draw(found)}{takers}</svg>
 
     """
 

@@ -37,6 +37,10 @@ path.shaded { stroke: #46526e; stroke-width: 1.6 }
 rect.sunny { fill: #f5a800 }
 rect.dappled { fill: url(#dapples) }
 rect.shaded { fill: #46526e }
+.leaf { fill: currentColor }
+.bare { fill: #e6e3da }
+.taken { fill: #a9adb6 }
+.taken.most { fill: #c2452d }
 </style>
 <pattern id="dapples" width="5" height="5" patternUnits="userSpaceOnUse" patternTransform="rotate(45)">
 <rect width="5" height="5" fill="#ffe9a3"/><circle cx="2.5" cy="2.5" r="1.3" fill="#d98200"/>

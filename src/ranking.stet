@@ -1,0 +1,152 @@
+// Names the obstacle that takes away the most light, and lists what removing each would restore.
+import markup
+import unicode
+import ./calendar { Month }
+import ./light { Obstacle }
+import ./month_bars { hours_and_minutes, left, right }
+import ./sky_chart
+import ./survey { Credit, Tally }
+import ./svg { Pixel }
+
+const top = month_bars.bottom + 48.0
+const first_row = top + 104.0
+const row_height = 27.0
+
+const leaves_left = left + 200.0
+const leaf_width = 9.0
+const bar_left = left + 324.0
+const bar_width = 90.0
+
+// The right edges of the columns of figures.
+const columns = [right - 156.0, right - 82.0, right]
+
+const notes: List<Text> = [
+  "Light counts dappled time as half. Sky that two obstacles both hide stays hidden if only one goes,",
+  "so the rows needn't add up to all the light that's lost.",
+]
+
+pub fn bottom(obstacle_count: Int) -> F64 { first_row + F64(obstacle_count) * row_height + 26.0 }
+
+data Verdict { headline: Text, detail: Text }
+
+fn verdict(obstacles: [Obstacle], credits: [Credit], tally: Tally) -> Verdict {
+  takers = survey.biggest_takers(credits)
+  first = takers.first() else return verdict_without_taker(tally)
+  credit = credits[first]
+  if takers.size == 1 {
+    return Verdict {
+      headline: "{unicode.truncate(obstacles[first].name, 32)} takes away the most light",
+      detail: "Without it, a year would have {duration(credit.more_sun)} more sun, and {duration(credit.less_shade)} less full shade.",
+    }
+  }
+
+  name = unicode.truncate(obstacles[first].name, 16)
+  others = if takers.size == 2 {
+    unicode.truncate(obstacles[takers[1]].name, 16)
+  } else {
+    "{takers.size - 1} others"
+  }
+
+  Verdict {
+    headline: "{name} and {others} tie for taking the most light",
+    detail: "Removing any one of them would restore {duration(light_minutes(credit))} of light a year.",
+  }
+}
+
+fn verdict_without_taker(tally: Tally) -> Verdict {
+  if tally.sunny == tally.total() {
+    Verdict {
+      headline: "Nothing takes any light away",
+      detail: "The spot is sunny whenever the sun is up.",
+    }
+  } else {
+    Verdict {
+      headline: "No single obstacle is to blame",
+      detail: "Whichever one is removed, others still take the same light.",
+    }
+  }
+}
+
+// This rounds down, so that nothing is credited with more than it takes.
+fn light_minutes(credit: Credit) -> Int { credit.half_minutes() / 2 }
+
+fn duration(minutes: Int) -> Text { "{(minutes / 60).with_commas()} h {minutes % 60} min" }
+
+pub fn draw(obstacles: [Obstacle], credits: [Credit], tally: Tally) -> Html {
+  Verdict { headline, detail } = verdict(obstacles, credits, tally)
+  var parts: List<Html> = [
+    svg.text("heading", left, top, headline),
+    svg.text("", left, top + 26.0, detail),
+  ]
+  most = credits.map(credit => credit.half_minutes()).max() else return "{parts}"
+  parts.push(draw_column_titles())
+
+  var y = first_row
+  for index in List
+      .filled_by(credits.size, index => index)
+      .sorted_by(index => -credits[index].half_minutes()) {
+    parts.push(draw_obstacle(obstacles[index], index + 1, y))
+    parts.push(draw_credit(credits[index], most, y))
+    y += row_height
+  }
+
+  for index, note in notes {
+    parts.push(svg.text("quiet", left, y + 8.0 + 18.0 * F64(index), note))
+  }
+
+  "{parts}"
+}
+
+fn draw_column_titles() -> Html {
+  y = first_row - 26.0
+  var parts: List<Html> = [
+    svg.text("quiet", left, y, "Obstacle"),
+    svg.text("quiet", leaves_left, y - 17.0, "In leaf"),
+    svg.text("quiet end", right, y - 17.0, "What a year would gain if it alone were removed"),
+  ]
+  for index, month in Month.all {
+    x = leaves_left + leaf_width * F64(index) + 4.0
+    parts.push(svg.text("degrees middle", x, y, month.title.first_bytes(1)))
+  }
+
+  for index, title in ["Light", "More sun", "Less shade"] {
+    parts.push(svg.text("quiet end", columns[index], y, title))
+  }
+
+  "{parts}"
+}
+
+fn draw_obstacle(obstacle: Obstacle, number: Int, y: F64) -> Html {
+  colour = sky_chart.colour_class(obstacle.kind)
+  width = svg.badge_width(number)
+  var parts: List<Html> = [
+    svg.badge(colour, Pixel { x: left + width / 2.0, y }, number),
+    svg.text("", left + width + 8.0, y, unicode.truncate(obstacle.name, 22)),
+  ]
+  if obstacle.kind is :tree(months_in_leaf) {
+    for index, month in Month.all {
+      class = if months_in_leaf.has(month) { "leaf {colour}" } else { "bare" }
+      parts.push(svg.bar(class, leaves_left + leaf_width * F64(index), y, leaf_width - 1.0, 11.0))
+    }
+  }
+
+  "<g><title>{obstacle.name}</title>\n{parts}</g>\n"
+}
+
+// `most` is the largest credit, in half minutes.
+fn draw_credit(credit: Credit, most: Int, y: F64) -> Html {
+  var parts = List<Html>()
+  if credit.half_minutes() > 0 {
+    class = if credit.half_minutes() == most { "taken most" } else { "taken" }
+    parts.push(
+      svg.bar(class, bar_left, y, bar_width * F64(credit.half_minutes()) / F64(most), 11.0)
+    )
+  }
+
+  for index, minutes in [light_minutes(credit), credit.more_sun, credit.less_shade] {
+    class = if minutes == 0 { "faint end" } else if index == 0 { "strong end" } else { "end" }
+    parts.push(svg.text(class, columns[index], y, hours_and_minutes(minutes)))
+  }
+
+  "{parts}"
+}

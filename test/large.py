@@ -1,0 +1,24 @@
+#!/usr/bin/env python3
+# A garden has no limit on its size, so this tries a wooded estate of 1,500 obstacles.
+import json, os, random, subprocess, sys
+import xml.etree.ElementTree as xml
+
+count = int(sys.argv[1]) if len(sys.argv) > 1 else 1500
+random.seed(1)
+
+
+def obstacle(number):
+    x, y = (random.choice([-1, 1]) * random.uniform(8, 400) for _ in range(2))
+    shape = [
+        {"type": "tree", "at": [x, y], "spread": 7, "leaves": "May-Oct"},
+        {"type": "wall", "from": [x, y], "to": [x + 5, y + 2]},
+        {"type": "building", "corners": [[x, y], [x + 6, y], [x + 6, y + 6], [x, y + 6]]},
+    ][number % 3]
+    return {"name": f"Plot {number}", "height": random.uniform(2, 20), **shape}
+
+
+with open("estate.json", "w") as file:
+    json.dump({"latitude": 45, "obstacles": [obstacle(number) for number in range(count)]}, file)
+subprocess.run([os.environ["PROGRAM"], "estate.json", "-o", "estate.svg"], check=True)
+words = {text.text for text in xml.parse("estate.svg").findall(".//{*}text")}
+assert all(f"Plot {number}" in words for number in range(count))

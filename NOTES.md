@@ -16,3 +16,17 @@
    would restore nothing.
 5. The sun is where it really would be, in both hemispheres, in the tropics and at the poles.
 6. The picture agrees with the numbers: an outline covers just the sky that its obstacle hides.
+
+## Other rules
+- The year has 365 days, and each day has one declination. A minute is judged at its middle.
+- A tree is in leaf for whole months, whichever hemisphere it's in.
+- Heights and spreads run from 1 mm to 40,000 km, and coordinates stay within 40,000 km.
+- A garden is refused if it has an unknown field, a blank name, a wall with no length, a wall or a side
+  within 1 mm of the spot, a building that contains the spot or whose sides cross, or a crown whose
+  base isn't below its top. The spot may be under a tree.
+- Obstacles that tie for the most light are reported as a tie. Two are named, and of more, the first.
+- An obstacle's light is rounded down to a minute, and "sunny per day" to the nearest. Totals are exact.
+- Obstacles are numbered in the file's order, and may share a name. The list has them all. Where the
+  chart is crowded, those that take the least go without a number, but keep their name as a tooltip.
+- Long names are shortened with "…" in the picture.
+- `--out` replaces its file all at once, and is refused if it names the garden file.

@@ -35,7 +35,8 @@ fn Labels.write(edit self, class: Str, words: Str, places: [Pixel]) {
   @drawn.push(svg.text("label {class}", place.x, place.y, words))
 }
 
-pub fn draw(garden: Garden) -> Html {
+// Obstacles get their numbers in the order of `ranked`, so a crowd only loses the least important.
+pub fn draw(garden: Garden, ranked: [Int]) -> Html {
   var labels = Labels {}
   for degrees in 0..360 by 30 {
     places = [beyond_rim(F64(degrees), 52.0)]
@@ -54,7 +55,8 @@ pub fn draw(garden: Garden) -> Html {
     labels.write("month", month.short_title(), month_places(garden.latitude, month))
   }
 
-  for index, obstacle in garden.obstacles {
+  for index in ranked {
+    obstacle = garden.obstacles[index]
     number = index + 1
     place = labels.reserve(badge_places(obstacle.shape), svg.badge_width(number) + 2.0, 22.0)
       else continue

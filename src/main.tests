@@ -95,3 +95,21 @@ test "a reader that goes away ends the tool with 141" with scenarios {
     expect process.wait_for_exit(1m) == 141
   })
 }
+
+test "the most extreme sizes still make a picture of real numbers" with scenarios {
+  (height, base) = each(("0.001", "0.0009999999999999998"), ("4e7", "0"))
+  spread = each("0.001", "4e7")
+  input = """
+    \{"latitude": -90, "spot": [4e7, 4e7], "obstacles": [
+      \{"type": "wall", "name": "A", "from": [-4e7, 39999999.998], "to": [4e7, 39999999.998], "height": {height}},
+      \{"type": "building", "name": "B", "corners": [[1, 1], [1, 1], [1, 1]], "height": {height}},
+      \{"type": "tree", "name": "C", "at": {each("[4e7, 4e7]", "[-4e7, -4e7]")}, "height": {height},
+       "crown_base": {base}, "spread": {spread}, "leaves": "never"}]}
+    """
+
+  with_tool(() => {
+    picture = run_command("-", input: input).stdout.lower_ascii()
+    expect picture.ends_with("</svg>\n")
+    expect not picture.contains("nan") and not picture.contains("inf")
+  })
+}

@@ -7,6 +7,7 @@ import ./month_bars
 import ./ranking
 import ./sky_chart
 import ./sun { Latitude }
+import ./survey
 import ./svg
 import ./year { Year }
 
@@ -18,8 +19,9 @@ const chart_bottom = sky_chart.centre.y + sky_chart.radius + 60.0
 pub fn draw(garden: Garden, found: Year) -> Text {
   title = svg.text("title", margin, 48.0, unicode.truncate(garden.name, 50))
   subtitle = svg.text("quiet", margin, 80.0, describe(garden.latitude))
-  chart: Html = "{sky_chart.draw(garden)}{labels.draw(garden)}"
-  takers = ranking.draw(garden.obstacles, found.credits(), found.tally())
+  credits = found.credits()
+  chart: Html = "{sky_chart.draw(garden)}{labels.draw(garden, survey.ranked(credits))}"
+  takers = ranking.draw(garden.obstacles, credits, found.tally())
 
   // The page grows to list every obstacle.
   height = svg.number(max(chart_bottom, ranking.bottom(garden.obstacles.size)) + margin)

@@ -82,9 +82,7 @@ pub fn draw(obstacles: [Obstacle], credits: [Credit], tally: Tally) -> Html {
   parts.push(draw_column_titles())
 
   var y = first_row
-  for index in List
-      .filled_by(credits.size, index => index)
-      .sorted_by(index => -credits[index].half_minutes()) {
+  for index in survey.ranked(credits) {
     parts.push(draw_obstacle(obstacles[index], index + 1, y))
     parts.push(draw_credit(credits[index], most, y))
     y += row_height

@@ -70,6 +70,8 @@ fn draw_obstacle(obstacle: Obstacle) -> Html {
 }
 
 fn draw_trunk(top: Vector) -> Html {
+  // A tree that's right over the spot has no bearing.
+  if top.east == 0.0 and top.north == 0.0 { return "" }
   svg.path("trunk", [beyond_rim(top.bearing(), 0.0), pixel(top)])
 }
 

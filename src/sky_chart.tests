@@ -33,3 +33,8 @@ test "no two arcs lie on one another" {
   declinations = Month.all.map(month => sun.declination(charted_day(month))).sorted_by(it => it)
   for index in 1..12 { expect declinations[index] - declinations[index - 1] > 1.5 }
 }
+
+test "a tree that's right over the spot has no trunk on the chart" {
+  expect count(draw_trunk(Vector { east: 0.0, north: 0.0, up: 4.0 }), "trunk") == 0
+  expect count(draw_trunk(Vector { east: 0.0, north: 1.0, up: 4.0 }), "trunk") == 1
+}

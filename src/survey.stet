@@ -81,6 +81,11 @@ pub fn survey(obstacles: [Obstacle], month: Month, suns: [Vector]) -> Survey {
   Survey { tally, credits }
 }
 
+// The positions of all the obstacles, starting with those that take away the most light.
+pub fn ranked(credits: [Credit]) -> List<Int> {
+  List.filled_by(credits.size, index => index).sorted_by(index => -credits[index].half_minutes())
+}
+
 // The positions of the obstacles that take away the most light. There are several if they tie, and
 // none if no single removal would restore any.
 pub fn biggest_takers(credits: [Credit]) -> List<Int> {

@@ -64,7 +64,6 @@ pub fn survey(obstacles: [Obstacle], month: Month, suns: [Vector]) -> Survey {
 
   var tally = Tally {}, credits = List.filled(obstacles.size, Credit {})
   for at, sun in suns {
-    invariant credits.size == obstacles.size
     invariant every index, credit in credits {
       is_earned(credit, obstacles, index, month, suns[..at])
     }

@@ -20,6 +20,9 @@ pub fn Month.short_title(self) -> Str { @title.first_bytes(3) }
 pub data Date { month: Month, day: Int } where 1 <= day <= month.days
 
 pub fn Month.dates(self) -> List<Date> {
+  claim result.size == @days
+  claim every index, date in result { date.month == self and date.day == index + 1 }
+
   List.filled_by(@days, index => Date { month: self, day: index + 1 })
 }
 
@@ -29,6 +32,11 @@ pub fn Date.day_of_year(self) -> Int { Month.all[..Int(@month)].sum(month => mon
 expect Date { month: :jan, day: 1 }.day_of_year() == 1
 expect Date { month: :mar, day: 1 }.day_of_year() == 60
 expect Date { month: :dec, day: 31 }.day_of_year() == 365
+
+test "the months' dates are the year's 365 days, each once and in order" {
+  dates = Month.all.flat_map(month => month.dates())
+  expect dates.map(date => date.day_of_year()) == List.filled_by(365, index => index + 1)
+}
 
 // Reads a month's full name or its first three letters, in either case.
 fn parse_month(text: Str) -> Month? {

@@ -1,10 +1,18 @@
 // Surveys a garden on every day of the year.
 import ./calendar { Date, Month }
 import ./garden { Garden }
-import ./sun
+import ./sun { Latitude, suns_on }
 import ./survey { Credit, Survey, Tally }
 
-pub type Day { pub readonly date: Date, pub readonly daylight: Int, pub readonly tally: Tally }
+pub type Day {
+  pub readonly latitude: Latitude,
+  pub readonly date: Date,
+  pub readonly daylight: Int,
+  pub readonly tally: Tally,
+}
+  // Its daylight is the time that the sun is up on that date, at that latitude.
+  claim @daylight == suns_on(@latitude, @date).size
+
   // Sunny, dappled and shaded minutes add up exactly to each day's daylight.
   claim @tally.sunny + @tally.dappled + @tally.shaded == @daylight
 
@@ -22,7 +30,7 @@ fn survey_month(garden: Garden, month: Month) -> MonthSurvey {
   for date in month.dates() {
     suns = sun.daylight(garden.latitude, date)
     found = survey.survey(garden.obstacles, month, suns)
-    days.push(Day { date, daylight: suns.size, tally: found.tally })
+    days.push(Day { latitude: garden.latitude, date, daylight: suns.size, tally: found.tally })
     add_credits(edit credits, found.credits)
   }
 

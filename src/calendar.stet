@@ -19,9 +19,16 @@ pub fn Month.short_title(self) -> Str { @title.first_bytes(3) }
 
 pub data Date { month: Month, day: Int } where 1 <= day <= month.days
 
+// Each date of a month, once and in order.
+pub spec fn dates_in(month: Month) -> [Date] {
+  claim result.size == month.days
+  claim every index, date in result { date.month == month and date.day == index + 1 }
+
+  range_list(0, month.days).map(index => Date { month, day: index + 1 })
+}
+
 pub fn Month.dates(self) -> List<Date> {
-  claim result.size == @days
-  claim every index, date in result { date.month == self and date.day == index + 1 }
+  claim result == dates_in(self)
 
   List.filled_by(@days, index => Date { month: self, day: index + 1 })
 }

@@ -1,8 +1,9 @@
 // Surveys a garden on every day of the year.
-import ./calendar { Date, Month }
+import ./calendar { Date, Month, dates_in }
 import ./garden { Garden }
+import ./light { Light, Obstacle }
 import ./sun { Latitude, suns_on }
-import ./survey { Credit, Survey, Tally }
+import ./survey { Credit, Survey, Tally, minutes_of }
 
 pub type Day {
   pub readonly latitude: Latitude,
@@ -21,13 +22,65 @@ pub data MonthSurvey { month: Month, days: List<Day>, credits: List<Credit> }
 
 pub data Year { months: List<MonthSurvey> }
 
+// A day's minutes in one kind of light. Each date is judged with its own month's leaves.
+spec fn minutes_on(light: Light, latitude: Latitude, obstacles: [Obstacle], date: Date) -> Int {
+  minutes_of(light, obstacles, date.month, suns_on(latitude, date))
+}
+
+spec fn minutes_in(light: Light, latitude: Latitude, obstacles: [Obstacle], dates: [Date]) -> Int {
+  dates.sum(date => minutes_on(light, latitude, obstacles, date))
+}
+
+// The minutes of one kind of light that these dates would gain without one obstacle.
+spec fn gain_without(index: Int, light: Light, garden: Garden, dates: [Date]) -> Int {
+  minutes_in(light, garden.latitude, garden.obstacles.without(index), dates)
+    - minutes_in(light, garden.latitude, garden.obstacles, dates)
+}
+
+// Whether each credit is just what removing that obstacle would restore on these dates.
+spec fn are_earned(credits: [Credit], garden: Garden, dates: [Date]) -> Bool {
+  credits.size == garden.obstacles.size and every index, credit in credits {
+    credit.more_sun == gain_without(index, :sunny, garden, dates)
+      and credit.less_shade == -gain_without(index, :shaded, garden, dates)
+  }
+}
+
+spec fn Day.is_survey_of(self, garden: Garden, date: Date) -> Bool {
+  identical(@latitude, garden.latitude)
+    and @date == date
+    and @tally.sunny == minutes_on(:sunny, garden.latitude, garden.obstacles, date)
+    and @tally.dappled == minutes_on(:dappled, garden.latitude, garden.obstacles, date)
+    and @tally.shaded == minutes_on(:shaded, garden.latitude, garden.obstacles, date)
+}
+
+spec fn MonthSurvey.is_survey_of(self, garden: Garden, month: Month) -> Bool {
+  dates = dates_in(month)
+  @month == month
+    and @days.size == dates.size
+    and (every at, day in @days { day.is_survey_of(garden, dates[at]) })
+    and are_earned(@credits, garden, dates)
+}
+
+pub spec fn Year.is_survey_of(self, garden: Garden) -> Bool {
+  @months.size == 12 and every at, found in @months { found.is_survey_of(garden, Month.all[at]) }
+}
+
 pub fn survey_year(garden: Garden) -> Year {
+  claim result.is_survey_of(garden)
+
   Year { months: Month.all.map(month => survey_month(garden, month)) }
 }
 
 fn survey_month(garden: Garden, month: Month) -> MonthSurvey {
+  claim result.is_survey_of(garden, month)
+
   var days = List<Day>(), credits = List.filled(garden.obstacles.size, Credit {})
-  for date in month.dates() {
+  dates = month.dates()
+  for at, date in dates {
+    invariant days.size == at
+      and every earlier, day in days { day.is_survey_of(garden, dates[earlier]) }
+    invariant are_earned(credits, garden, dates[..at])
+
     suns = sun.daylight(garden.latitude, date)
     found = survey.survey(garden.obstacles, month, suns)
     days.push(Day { latitude: garden.latitude, date, daylight: suns.size, tally: found.tally })
@@ -65,6 +118,11 @@ pub fn Year.credits(self) -> List<Credit> {
 
 fn add_credits(edit totals: List<Credit>, more: [Credit]) {
   require totals.size == more.size
+  claim totals.size == more.size
+  claim every index, total in totals {
+    total.more_sun == (old totals)[index].more_sun + more[index].more_sun
+      and total.less_shade == (old totals)[index].less_shade + more[index].less_shade
+  }
 
   for index, credit in more { totals[index] = totals[index].plus(credit) }
 }

@@ -23,8 +23,27 @@ pub data Date { month: Month, day: Int } where 1 <= day <= month.days
 pub spec fn dates_in(month: Month) -> [Date] {
   claim result.size == month.days
   claim every index, date in result { date.month == month and date.day == index + 1 }
+  claim every date: Date {
+    result.count_of(date) == if date.month == month { 1 } else { 0 }
+  }
 
   range_list(0, month.days).map(index => Date { month, day: index + 1 })
+}
+
+// Each date of the year's first `count` months, once and in order.
+pub spec fn dates_in_months(count: Int) -> [Date] {
+  claim every date: Date {
+    result.count_of(date) == if Int(date.month) < count <= 12 { 1 } else { 0 }
+  }
+
+  if 1 <= count <= 12 { dates_in_months(count - 1) + dates_in(Month.all[count - 1]) } else { [] }
+}
+
+pub spec fn dates_in_year() -> [Date] {
+  claim result.size == 365
+  claim every date: Date { result.count_of(date) == 1 }
+
+  dates_in_months(12)
 }
 
 pub fn Month.dates(self) -> List<Date> {

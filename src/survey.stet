@@ -8,6 +8,14 @@ pub data Tally { sunny: Int = 0, dappled: Int = 0, shaded: Int = 0 }
 
 pub fn Tally.total(self) -> Int { @sunny + @dappled + @shaded }
 
+pub fn Tally.plus(self, other: Tally) -> Tally {
+  Tally {
+    sunny: @sunny + other.sunny,
+    dappled: @dappled + other.dappled,
+    shaded: @shaded + other.shaded,
+  }
+}
+
 fn Tally.count(edit self, light: Light) {
   match light {
     :sunny => @sunny += 1

@@ -1,5 +1,5 @@
 // Surveys a garden on every day of the year.
-import ./calendar { Date, Month, dates_in }
+import ./calendar { Date, Month, dates_in, dates_in_months, dates_in_year }
 import ./garden { Garden }
 import ./light { Light, Obstacle }
 import ./sun { Latitude, suns_on }
@@ -31,6 +31,15 @@ spec fn minutes_in(light: Light, latitude: Latitude, obstacles: [Obstacle], date
   dates.sum(date => minutes_on(light, latitude, obstacles, date))
 }
 
+// Whether a tally counts each minute of daylight on these dates once, in the light that it has.
+pub spec fn is_counted(tally: Tally, garden: Garden, dates: [Date]) -> Bool {
+  tally.sunny == minutes_in(:sunny, garden.latitude, garden.obstacles, dates)
+    and tally.dappled == minutes_in(:dappled, garden.latitude, garden.obstacles, dates)
+    and tally.shaded == minutes_in(:shaded, garden.latitude, garden.obstacles, dates)
+    and tally.sunny + tally.dappled + tally.shaded
+      == dates.sum(date => suns_on(garden.latitude, date).size)
+}
+
 // The minutes of one kind of light that these dates would gain without one obstacle.
 spec fn gain_without(index: Int, light: Light, garden: Garden, dates: [Date]) -> Int {
   minutes_in(light, garden.latitude, garden.obstacles.without(index), dates)
@@ -38,7 +47,7 @@ spec fn gain_without(index: Int, light: Light, garden: Garden, dates: [Date]) ->
 }
 
 // Whether each credit is just what removing that obstacle would restore on these dates.
-spec fn are_earned(credits: [Credit], garden: Garden, dates: [Date]) -> Bool {
+pub spec fn are_earned(credits: [Credit], garden: Garden, dates: [Date]) -> Bool {
   credits.size == garden.obstacles.size and every index, credit in credits {
     credit.more_sun == gain_without(index, :sunny, garden, dates)
       and credit.less_shade == -gain_without(index, :shaded, garden, dates)
@@ -92,6 +101,9 @@ fn survey_month(garden: Garden, month: Month) -> MonthSurvey {
 
 pub fn MonthSurvey.tally(self) -> Tally {
   claim result.sunny + result.dappled + result.shaded == @days.sum(day => day.daylight)
+  claim every garden: Garden {
+    if @is_survey_of(garden, @month) { is_counted(result, garden, dates_in(@month)) }
+  }
 
   Tally {
     sunny: @days.sum(day => day.tally.sunny),
@@ -101,18 +113,37 @@ pub fn MonthSurvey.tally(self) -> Tally {
 }
 
 pub fn Year.tally(self) -> Tally {
-  tallies = @months.map(month => month.tally())
-  Tally {
-    sunny: tallies.sum(tally => tally.sunny),
-    dappled: tallies.sum(tally => tally.dappled),
-    shaded: tallies.sum(tally => tally.shaded),
+  claim every garden: Garden {
+    if @is_survey_of(garden) { is_counted(result, garden, dates_in_year()) }
   }
+
+  var total = Tally {}
+  for at, month in @months {
+    invariant every garden: Garden {
+      if @is_survey_of(garden) { is_counted(total, garden, dates_in_months(at)) }
+    }
+
+    total = total.plus(month.tally())
+  }
+
+  total
 }
 
 // Each obstacle's credit for the whole year.
 pub fn Year.credits(self) -> List<Credit> {
+  claim every garden: Garden {
+    if @is_survey_of(garden) { are_earned(result, garden, dates_in_year()) }
+  }
+
   var totals = copy @months[0].credits
-  for month in @months[1..] { add_credits(edit totals, month.credits) }
+  for at, month in @months[1..] {
+    invariant every garden: Garden {
+      if @is_survey_of(garden) { are_earned(totals, garden, dates_in_months(at + 1)) }
+    }
+
+    add_credits(edit totals, month.credits)
+  }
+
   totals
 }
 

@@ -66,6 +66,9 @@ pub fn survey(obstacles: [Obstacle], month: Month, suns: [Vector]) -> Survey {
   claim result.credits.size == obstacles.size
   claim every index, credit in result.credits { is_earned(credit, obstacles, index, month, suns) }
 
+  // Removing an obstacle never makes the spot darker.
+  claim every credit in result.credits { credit.more_sun >= 0 and credit.less_shade >= 0 }
+
   // Together, the obstacles are never credited with more light than the spot has lost.
   claim result.credits.sum(credit => credit.more_sun) <= result.tally.dappled + result.tally.shaded
   claim result.credits.sum(credit => credit.less_shade) <= result.tally.shaded
@@ -88,8 +91,34 @@ pub fn survey(obstacles: [Obstacle], month: Month, suns: [Vector]) -> Survey {
   Survey { tally, credits }
 }
 
+// What a credit is worth, where a sunny minute counts 2, a dappled one 1 and a shaded one nothing.
+// The claims use this and not `half_minutes`, so that a slip there can't change them too.
+pub spec fn worth(credit: Credit) -> Int {
+  more_dappled = credit.less_shade - credit.more_sun
+  2 * credit.more_sun + more_dappled
+}
+
+// Whether removing this obstacle would restore some light, and no other would restore more.
+pub spec fn takes_most(credits: [Credit], index: Int) -> Bool {
+  0 <= index < credits.size
+    and worth(credits[index]) > 0
+    and every other in credits { worth(other) <= worth(credits[index]) }
+}
+
 // The positions of all the obstacles, starting with those that take away the most light.
 pub fn ranked(credits: [Credit]) -> List<Int> {
+  // Each obstacle is listed once.
+  claim is_permutation(result, range_list(0, credits.size))
+  claim every index in result { 0 <= index < credits.size }
+
+  // Those that take more come first, and those that tie keep the garden's order.
+  claim every later in 0..result.size {
+    every earlier in 0..later {
+      lead = worth(credits[result[earlier]]) - worth(credits[result[later]])
+      lead > 0 or (lead == 0 and result[earlier] < result[later])
+    }
+  }
+
   List.filled_by(credits.size, index => index).sorted_by(index => -credits[index].half_minutes())
 }
 
@@ -97,14 +126,17 @@ pub fn ranked(credits: [Credit]) -> List<Int> {
 // none if no single removal would restore any.
 pub fn biggest_takers(credits: [Credit]) -> List<Int> {
   claim every index in result { 0 <= index < credits.size }
-  claim every index, credit in credits {
-    result.has(index)
-      == (credit.half_minutes() > 0
-        and credits.all(other => other.half_minutes() <= credit.half_minutes()))
-  }
+  claim every index in 0..credits.size { result.has(index) == takes_most(credits, index) }
+
+  // Each is listed once, in the garden's order.
+  claim result == range_list(0, credits.size).filter(index => takes_most(credits, index))
 
   most = credits.map(credit => credit.half_minutes()).max() else return []
   if most <= 0 { return [] }
+  prove every index in 0..credits.size {
+    takes_most(credits, index) == (credits[index].half_minutes() == most)
+  }
+
   List
     .filled_by(credits.size, index => index)
     .filter(index => credits[index].half_minutes() == most)

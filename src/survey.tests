@@ -46,3 +46,10 @@ test "nothing is named if no removal would restore any light" {
   expect biggest_takers([]) == []
   expect biggest_takers([Credit {}, Credit {}]) == []
 }
+
+test "the ranking is by light, and a tie keeps the garden's order" {
+  bare_tree = Credit { more_sun: 100 }
+  wall = Credit { more_sun: 50, less_shade: 50 }
+  expect ranked([Credit {}, bare_tree, Credit { less_shade: 101 }, wall]) == [2, 1, 3, 0]
+  expect ranked([]) == []
+}

@@ -3,7 +3,7 @@ import ./calendar { Date, Month, dates_in, dates_in_months, dates_in_year }
 import ./garden { Garden }
 import ./light { Light, Obstacle }
 import ./sun { Latitude, suns_on }
-import ./survey { Credit, Survey, Tally, minutes_of }
+import ./survey { Credit, Survey, Tally, minutes_of, worth }
 
 pub type Day {
   pub readonly latitude: Latitude,
@@ -51,7 +51,18 @@ pub spec fn are_earned(credits: [Credit], garden: Garden, dates: [Date]) -> Bool
   credits.size == garden.obstacles.size and every index, credit in credits {
     credit.more_sun == gain_without(index, :sunny, garden, dates)
       and credit.less_shade == -gain_without(index, :shaded, garden, dates)
+      and credit.more_sun >= 0
+      and credit.less_shade >= 0
   }
+}
+
+// So ranking by `worth` ranks by the light that each removal would really add, with dappled time
+// counting half.
+pub proof fn worth_is_light_gained(credits: [Credit], garden: Garden, dates: [Date], index: Int) {
+  require are_earned(credits, garden, dates), 0 <= index < credits.size
+
+  claim worth(credits[index])
+    == 2 * gain_without(index, :sunny, garden, dates) + gain_without(index, :dappled, garden, dates)
 }
 
 spec fn Day.is_survey_of(self, garden: Garden, date: Date) -> Bool {

@@ -1,6 +1,7 @@
 // Lays out the whole picture.
 import markup
 import unicode
+import ./calendar { dates_in_year }
 import ./garden { Garden }
 import ./labels
 import ./month_bars
@@ -17,6 +18,15 @@ const width = 1660
 const chart_bottom = sky_chart.centre.y + sky_chart.radius + 60.0
 
 pub fn draw(garden: Garden, found: Year) -> Text {
+  proved require found.is_survey_of(garden)
+
+  // The headline and the list are drawn from this garden's true figures for the whole year.
+  claim before ranking.verdict(obstacles, credits, tally) {
+    identical(obstacles, garden.obstacles)
+      and year.are_earned(credits, garden, dates_in_year())
+      and year.is_counted(tally, garden, dates_in_year())
+  }
+
   title = svg.text("title", margin, 48.0, unicode.truncate(garden.name, 50))
   subtitle = svg.text("quiet", margin, 80.0, describe(garden.latitude))
   credits = found.credits()

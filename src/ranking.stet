@@ -5,7 +5,7 @@ import ./calendar { Month }
 import ./light { Obstacle }
 import ./month_bars { hours_and_minutes, left, right }
 import ./sky_chart
-import ./survey { Credit, Tally }
+import ./survey { Credit, Tally, takes_most, worth }
 import ./svg { Pixel }
 
 const top = month_bars.bottom + 48.0
@@ -30,6 +30,38 @@ pub fn bottom(obstacle_count: Int) -> F64 { first_row + F64(obstacle_count) * ro
 data Verdict { headline: Text, detail: Text }
 
 fn verdict(obstacles: [Obstacle], credits: [Credit], tally: Tally) -> Verdict {
+  require obstacles.size == credits.size
+
+  spec biggest = range_list(0, credits.size).filter(index => takes_most(credits, index))
+
+  // The headline names the obstacle that takes the most, and gives that one's credit.
+  claim if biggest is [only] {
+    result.headline == "{unicode.truncate(obstacles[only].name, 32)} takes away the most light"
+      and result.detail
+        == "Without it, a year would have {duration(credits[only].more_sun)} more sun, and {duration(credits[only].less_shade)} less full shade."
+  }
+
+  // A tie is called a tie. Two are named, and of more, the first.
+  claim if biggest is [one, other] {
+    result.headline
+      == "{unicode.truncate(obstacles[one].name, 16)} and {unicode.truncate(obstacles[other].name, 16)} tie for taking the most light"
+  }
+
+  claim if biggest.size > 2 {
+    result.headline
+      == "{unicode.truncate(obstacles[biggest[0]].name, 16)} and {biggest.size - 1} others tie for taking the most light"
+  }
+
+  // None is named if no removal would restore anything.
+  claim if biggest.is_empty() {
+    result.headline
+      == if tally.dappled + tally.shaded == 0 {
+        "Nothing takes any light away"
+      } else {
+        "No single obstacle is to blame"
+      }
+  }
+
   takers = survey.biggest_takers(credits)
   first = takers.first() else return verdict_without_taker(tally)
   credit = credits[first]
@@ -68,7 +100,11 @@ fn verdict_without_taker(tally: Tally) -> Verdict {
 }
 
 // This rounds down, so that nothing is credited with more than it takes.
-fn light_minutes(credit: Credit) -> Int { credit.half_minutes() / 2 }
+fn light_minutes(credit: Credit) -> Int {
+  claim if worth(credit) >= 0 { 0 <= worth(credit) - 2 * result <= 1 }
+
+  credit.half_minutes() / 2
+}
 
 fn duration(minutes: Int) -> Text { "{(minutes / 60).with_commas()} h {minutes % 60} min" }
 

@@ -1,99 +1,105 @@
 #!/usr/bin/env python3
-# Compares the built program with a slow model that works the other way around. It casts each
-# obstacle's shadow on the ground, sees whether that covers the spot, and finds each credit by
+# Compares every figure that the built program gives with model.py's. Each credit is found by
 # leaving the obstacle out.
-import collections, datetime, json, os, pathlib, subprocess
+import multiprocessing
 import xml.etree.ElementTree as xml
-from math import asin, atan2, cos, hypot, radians, sin, tan
+from collections import Counter
 
-MONTHS = "Jan Feb Mar Apr May Jun Jul Aug Sep Oct Nov Dec".split()
+import model
+from gardens import GARDENS, run
+from model import DATES, MONTHS, light
 
-
-def suns(latitude, date):
-    n = (date - datetime.date(2000, 1, 1)).days
-    g = radians(357.528 + 0.9856003 * n)
-    longitude = radians(280.460 + 0.9856474 * n + 1.915 * sin(g) + 0.020 * sin(2 * g))
-    d, p = asin(sin(radians(23.44)) * sin(longitude)), radians(latitude)
-    for minute in range(1440):
-        h = radians((minute + 0.5 - 720) / 4)
-        altitude = asin(sin(p) * sin(d) + cos(p) * cos(d) * cos(h))
-        from_south = atan2(sin(h), cos(h) * sin(p) - tan(d) * cos(p))
-        if altitude > 0:
-            yield altitude, sin(from_south), cos(from_south)  # Shadows point this way.
+LIGHTS = ["sunny", "dappled", "shaded"]
 
 
-def in_polygon(corners, x, y):
-    inside = False
-    for (ax, ay), (bx, by) in zip(corners, corners[1:] + corners[:1]):
-        if (ay > y) != (by > y) and x < ax + (bx - ax) * (y - ay) / (by - ay):
-            inside = not inside
-    return inside
+def clock(minutes):
+    return f"{minutes // 60:,}:{minutes % 60:02}"
 
 
-def shadow_covers(obstacle, x, y, altitude, east, north):
-    height, stretch = obstacle["height"], 1 / tan(altitude)
-    if obstacle["type"] == "tree":
-        base, radius = obstacle.get("crown_base", height / 3), obstacle["spread"] / 2
-        dx, dy = x - obstacle["at"][0], y - obstacle["at"][1]
-        along = dx * east + dy * north - stretch * (base + height) / 2
-        half_length = hypot(radius, stretch * (height - base) / 2)
-        return hypot(along / half_length, (dx * north - dy * east) / radius) < 1
-    corners = obstacle.get("corners") or [obstacle["from"], obstacle["to"]]
-    tip = lambda c: (c[0] + east * height * stretch, c[1] + north * height * stretch)
-    sides = zip(corners, corners[1:] + corners[:1])
-    return any(in_polygon([a, b, tip(b), tip(a)], x, y) for a, b in sides)
+def duration(minutes):
+    return f"{minutes // 60:,} h {minutes % 60} min"
 
 
-def is_bare(obstacle, month):
-    if obstacle.get("leaves", "evergreen") == "evergreen":
-        return False
-    first, last = (MONTHS.index(name) for name in obstacle["leaves"].split("-"))
-    return not first <= month <= last
+# `minutes` counts the minutes in which each set of shadows covers the spot.
+def tally(minutes, without=None):
+    found = Counter()
+    for shadows, count in minutes.items():
+        found[light([shadow for shadow in shadows if shadow[0] != without])] += count
+    return [found[kind] for kind in LIGHTS]
 
 
-def light(shadows):
-    if not shadows:
-        return "sunny"
-    return "dappled" if all(bare for _, bare in shadows) else "shaded"
+def check_days(table, days):
+    for found, (date, minutes) in zip(table.splitlines()[1:], days.items(), strict=True):
+        figures = [MONTHS[date.month - 1], date.day, minutes.total(), *tally(minutes)]
+        assert found == ",".join(map(str, figures)), (found, figures)
 
 
-def run(garden, *options):
-    command = [os.environ["PROGRAM"], "-", *options]
-    return subprocess.check_output(command, input=json.dumps(garden), encoding="utf-8")
+def check_months(words, days):
+    expected = []
+    for month, title in enumerate(MONTHS + ["Year"], 1):
+        chosen = [minutes for date, minutes in days.items() if title == "Year" or date.month == month]
+        totals = tally(sum(chosen, Counter()))
+        per_day = int(totals[0] / len(chosen) + 0.5)
+        expected += [title, *map(clock, [per_day, *totals, sum(totals)])]
+    found = words[: words.index("Year") + 6][-len(expected) :]
+    assert found == expected, (found, expected)
 
 
+def verdict(credits, lost):
+    most = max(restored for restored, _, _ in credits.values())
+    if most == 0 and lost == 0:
+        return ["Nothing takes any light away", "The spot is sunny whenever the sun is up."]
+    if most == 0:
+        return ["No single obstacle is to blame", "Whichever one is removed, others still take the same light."]
+    first, *others = (name for name in credits if credits[name][0] == most)
+    if not others:
+        sun, shade = map(duration, credits[first][1:])
+        return [
+            f"{first} takes away the most light",
+            f"Without it, a year would have {sun} more sun, and {shade} less full shade.",
+        ]
+    return [
+        f"{first} and {others[0] if len(others) == 1 else f'{len(others)} others'} tie for taking the most light",
+        f"Removing any one of them would restore {duration(int(most))} of light a year.",
+    ]
+
+
+def check_ranking(words, names, year):
+    sunny, dappled, shaded = tally(year)
+    credits = {}
+    for name in names:
+        after = tally(year, without=name)
+        credits[name] = (after[0] - sunny + (after[1] - dappled) / 2, after[0] - sunny, shaded - after[2])
+    found = words[words.index("Year") + 6 :][:2]
+    assert found == verdict(credits, dappled + shaded), (found, credits)
+
+    expected = []
+    for name in sorted(names, key=lambda name: -credits[name][0]):
+        expected += [str(names.index(name) + 1), name, *(clock(int(n)) for n in credits[name])]
+    found = words[words.index("Less shade") + 1 : -2]  # Two lines of notes follow the list.
+    assert found == expected, (found, expected)
+
+
+# Returns the garden's headline.
 def check(garden):
-    rows, year = [], collections.Counter()
-    for number in range(365):
-        date = datetime.date(2026, 1, 1) + datetime.timedelta(number)
-        day = collections.Counter()
-        for sun in suns(garden["latitude"], date):
-            shadows = tuple(
-                (obstacle["name"], is_bare(obstacle, date.month - 1))
-                for obstacle in garden["obstacles"]
-                if shadow_covers(obstacle, *garden["spot"], *sun)
-            )
-            day[light(shadows)] += 1
-            year[shadows] += 1
-        figures = [sum(day.values()), day["sunny"], day["dappled"], day["shaded"]]
-        rows.append(",".join(map(str, [MONTHS[date.month - 1], date.day, *figures])))
-    for found, expected in zip(run(garden, "--days").splitlines()[1:], rows, strict=True):
-        assert found == expected, (found, expected)
-
-    def minutes(kind, without=None):
-        return sum(n for shadows, n in year.items() if light([s for s in shadows if s[0] != without]) == kind)
-
+    days = {
+        date: Counter(model.shadows(garden, date.month, sun) for sun in model.suns(garden["latitude"], date))
+        for date in DATES
+    }
     words = [text.text for text in xml.fromstring(run(garden)).findall(".//{*}text")]
-    restored = {}
-    for name in (obstacle["name"] for obstacle in garden["obstacles"]):
-        sun = minutes("sunny", name) - minutes("sunny")
-        restored[name] = sun + (minutes("dappled", name) - minutes("dappled")) / 2
-        figures = [int(restored[name]), sun, minutes("shaded") - minutes("shaded", name)]
-        found = words[words.index(name) + 1:][:3]
-        assert found == [f"{n // 60:,}:{n % 60:02}" for n in figures], (name, found, figures)
-    assert f"{max(restored, key=restored.get)} takes away the most light" in words
+    try:
+        check_days(run(garden, "--days"), days)
+        check_months(words, days)
+        check_ranking(words, [obstacle["name"] for obstacle in garden["obstacles"]], sum(days.values(), Counter()))
+    except AssertionError as error:
+        raise AssertionError(garden["name"]) from error
+    return words[words.index("Year") + 6]
 
 
-london = json.loads((pathlib.Path(__file__).parent / "../examples/london.json").read_text())
-check(london)
-check({**london, "latitude": -19.3, "spot": [1.3, -0.7]})  # This is in the tropics, under the oak.
+if __name__ == "__main__":
+    with multiprocessing.Pool() as pool:
+        headlines = pool.map(check, GARDENS, chunksize=1)
+
+    # The gardens have to reach every kind of headline.
+    for kind in ["takes away the most", "wall tie", "others tie", "No single", "Nothing takes"]:
+        assert any(kind in headline for headline in headlines), (kind, headlines)

@@ -1,0 +1,51 @@
+# Reads places off a finished SVG. Pixels are complex numbers, x + yj, where y grows downward.
+import cmath, re
+import xml.etree.ElementTree as xml
+from math import atan, pi, tan
+
+
+class Picture:
+    def __init__(self, svg):
+        self.root = xml.fromstring(svg)
+        [horizon] = self.find("circle", "horizon")
+        self.centre, self.radius = place(horizon, "cx", "cy"), float(horizon.get("r"))
+
+    # The elements that aren't in a group.
+    def find(self, tag, *classes):
+        return children(self.root, tag, *classes)
+
+    # The chart is stereographic, with north at the top and east on the right.
+    def pixel(self, altitude, bearing):
+        return self.centre + cmath.rect(self.radius * tan(pi / 4 - altitude / 2), bearing - pi / 2)
+
+    # The altitude and bearing that a pixel stands for. Outside the rim, the altitude is negative.
+    def direction(self, pixel):
+        distance, angle = cmath.polar(pixel - self.centre)
+        return pi / 2 - 2 * atan(distance / self.radius), (angle + pi / 2) % (2 * pi)
+
+    def beyond_rim(self, bearing, gap):
+        return self.centre + cmath.rect(self.radius + gap, bearing - pi / 2)
+
+
+def children(parent, tag, *classes):
+    return [each for each in parent.findall("{*}" + tag) if set(classes) <= set(each.get("class", "").split())]
+
+
+def title(group):
+    return group.find("{*}title").text
+
+
+def place(element, x="x", y="y"):
+    return complex(float(element.get(x)), float(element.get(y)))
+
+
+def points(data):
+    return [complex(float(x), float(y)) for x, y in re.findall(r"[ML](-?[\d.]+) (-?[\d.]+)", data)]
+
+
+def distance_to_line(pixel, line):
+    def to_step(a, b):
+        along = 0 if a == b else min(1, max(0, ((pixel - a) / (b - a)).real))
+        return abs(a + (b - a) * along - pixel)
+
+    return min(to_step(a, b) for a, b in zip(line, line[1:] or line))

@@ -3,7 +3,7 @@ import markup
 import ./calendar { Month }
 import ./garden { Garden }
 import ./projection
-import ./shapes { Panel, Shape }
+import ./shapes { Crown, Panel, Shape }
 import ./sky_chart { beyond_rim, pixel }
 import ./sun { Latitude }
 import ./svg { Pixel }
@@ -94,13 +94,19 @@ fn month_places(latitude: Latitude, month: Month) -> List<Pixel> {
 // Places within the outline, from its middle outward.
 fn badge_places(shape: Shape) -> List<Pixel> {
   match shape {
-    :crown(crown) => {
-      middle = pixel(crown.centre)
-      [middle]
-        + List.filled_by(8, step => between(middle, pixel(crown.grazing_ray(F64(step) * 0.8)), 0.7))
-    }
+    :crown(crown) => crown_places(crown)
     :panels(panels) => panels.sorted_by(panel => -apparent_size(panel)).flat_map(panel_places)
   }
+}
+
+// These are chosen in the sky and not on the page. A low, wide crown curves along the horizon, so a
+// straight line on the page from its middle to its edge would leave its outline.
+fn crown_places(crown: Crown) -> List<Pixel> {
+  around = List.filled_by(8, step => {
+    pixel(crown.centre.times(0.3).plus(crown.grazing_ray(F64(step) * 0.8).times(0.7)))
+  })
+
+  [pixel(crown.centre)] + around
 }
 
 fn between(from: Pixel, to: Pixel, share: F64) -> Pixel {

@@ -1,5 +1,4 @@
 import ./light { Obstacle }
-import ./shapes { Crown }
 
 test "a label takes the first free place, and there may be none" {
   var labels = Labels {}
@@ -32,4 +31,18 @@ test "where there's room for one number, the bigger taker gets it" {
   tree = Obstacle { name: "Elm", kind: :tree([]), shape: :crown(crown) }
   drawn = draw(Garden { name: "", latitude: 50.0, obstacles: [tree, tree] }, [1, 0])
   expect drawn.text().contains(">2<") and not drawn.text().contains(">1<")
+}
+
+// The direction that a place on the chart stands for.
+fn toward(place: Pixel) -> Vector {
+  east = (place.x - sky_chart.centre.x) / sky_chart.radius
+  north = (sky_chart.centre.y - place.y) / sky_chart.radius
+  Vector { east, north, up: (1.0 - east * east - north * north) / 2.0 }
+}
+
+test "every place for a number is on its crown, even one that curves along the horizon" {
+  (radius, half_height) = each((8.5, 0.16), (20.0, 1.0), (4.0, 4.0), (0.5, 9.0))
+  centre = Vector { east: 23.2, north: 2.7, up: half_height + 0.17 }
+  shape = Shape.crown(Crown { centre, radius, half_height })
+  expect badge_places(shape).all(place => shape.hides(toward(place)))
 }

@@ -7,6 +7,10 @@ from math import atan, pi, tan
 class Picture:
     def __init__(self, svg):
         self.root = xml.fromstring(svg)
+
+        # Places are read as they're written, so nothing may move them or change what's filled.
+        assert not re.search(r"\b(transform|fill-rule|clip-path)\s*[=:]", svg)
+        assert self.root.get("viewBox") == f"0 0 {self.root.get('width')} {self.root.get('height')}"
         [horizon] = self.find("circle", "horizon")
         self.centre, self.radius = place(horizon, "cx", "cy"), float(horizon.get("r"))
 
@@ -49,3 +53,18 @@ def distance_to_line(pixel, line):
         return abs(a + (b - a) * along - pixel)
 
     return min(to_step(a, b) for a, b in zip(line, line[1:] or line))
+
+
+def loops(data):
+    return [points(loop) for loop in data.split("Z")[:-1]]
+
+
+# SVG's nonzero rule.
+def is_filled(loops, pixel):
+    winding = 0
+    for loop in loops:
+        for a, b in zip(loop, loop[1:] + loop[:1]):
+            if (a.imag <= pixel.imag) != (b.imag <= pixel.imag):
+                if pixel.real < a.real + (b - a).real * (pixel - a).imag / (b - a).imag:
+                    winding += 1 if a.imag < b.imag else -1
+    return winding != 0

@@ -20,5 +20,11 @@ def obstacle(number):
 with open("estate.json", "w") as file:
     json.dump({"latitude": 45, "obstacles": [obstacle(number) for number in range(count)]}, file)
 subprocess.run([os.environ["PROGRAM"], "estate.json", "-o", "estate.svg"], check=True)
-words = {text.text for text in xml.parse("estate.svg").findall(".//{*}text")}
+page = xml.parse("estate.svg").getroot()
+words = {text.text for text in page.findall(".//{*}text")}
 assert all(f"Plot {number}" in words for number in range(count))
+
+# The page has to grow with the list, or the last rows would be cut off.
+for text in page.findall(".//{*}text"):
+    assert 0 < float(text.get("x")) < float(page.get("width")), text.text
+    assert 0 < float(text.get("y")) < float(page.get("height")), text.text

@@ -90,3 +90,14 @@ expect parse_months("may-July") == [:may, :jun, :jul]
 expect parse_months("Nov – Feb") == [:jan, :feb, :nov, :dec]
 expect parse_months("Sep, Mar-Mar, Sep") == [:mar, :sep]
 expect parse_months(each("", "May-", "May-Jun-Jul", "Mai", "5-10", "May,")) is none
+
+test "every range of months is those met on the way from its first to its last" {
+  for first in Month.all {
+    var met = List<Month>()
+    for last in Month.all[Int(first)..] + Month.all[..Int(first)] {
+      met.push(last)
+      expect parse_months("{first.short_title()}-{last.title}")
+        == met.sorted_by(month => Int(month))
+    }
+  }
+}

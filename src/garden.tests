@@ -50,6 +50,31 @@ test "the spot may be in a building's courtyard" {
   expect horseshoe.kind == :building
 }
 
+// Many of these spots are in line with a side or a corner, where a count of crossings can slip.
+test "a concave building is refused just when the spot is in it or on it" {
+  var corners = [(0, 0), (6, 0), (6, 6), (4, 6), (4, 2), (2, 2), (2, 6), (0, 6)]
+  if each(false, true) { corners.reverse() }
+  listed = corners.map(((east, north)) => "[{east}, {north}]").join(", ")
+  for east in -1..=7 {
+    for north in -1..=7 {
+      source = """
+        \{"latitude": 0, "spot": [{east}, {north}], "obstacles": [
+          \{"type": "building", "name": "B", "height": 5, "corners": [{listed}]}]}
+        """
+
+      is_outside = not (0 <= east <= 6 and 0 <= north <= 6) or (east == 3 and north > 2)
+      is_inside = (0 < east < 6 and north == 1) or (east is 1 | 5 and 0 < north < 6)
+      if is_outside {
+        expect read(source) succeeds
+      } else if is_inside {
+        expect read(source) fails BadObstacle { problem: :surrounds_spot, .. }
+      } else {
+        expect read(source) fails BadObstacle { problem: :touches_spot, .. }
+      }
+    }
+  }
+}
+
 test "an impossible obstacle is refused" {
   expect wall(`"from": [1, 1], "to": [1, 1]`) fails BadObstacle {
     number: 1,

@@ -27,7 +27,8 @@ def bars_beside(picture, text):
     return {bar.get("class"): (place(bar).real, place(bar).real + float(bar.get("width"))) for bar in level}
 
 
-# The minutes that are printed level with a text, by the nearest heading above each.
+# The minutes that are printed level with a text, by the nearest heading above each. They're in the
+# file's order, which is how shadows.py reads them.
 def figures_beside(picture, text):
     figures = {}
     for figure in picture.find("text", "end"):
@@ -49,6 +50,7 @@ def check_months(picture):
     assert [row.text for row in sorted(rows, key=lambda row: place(row).imag)] == list(DAYS)
     for row in rows:
         bars, figures, start = bars_beside(picture, row), figures_beside(picture, row), 0
+        assert list(figures) == ["per day", "Sunny", "Dappled", "Shaded", "Daylight"]
         assert abs(figures["per day"] - figures["Sunny"] / DAYS[row.text]) <= 0.5
         assert figures["Sunny"] + figures["Dappled"] + figures["Shaded"] == figures["Daylight"]
         assert figures["Daylight"] <= longest * DAYS[row.text]
@@ -71,6 +73,7 @@ def check_ranking(picture, garden):
         obstacle, [name] = obstacles.pop(title(row)), children(row, "text")
         heights.append(place(name).imag)
         bars, figures = bars_beside(picture, name), figures_beside(picture, name)
+        assert list(figures) == ["Light", "More sun", "Less shade"]
         restored = figures["More sun"] + figures["Less shade"]
         assert figures["Light"] == restored // 2
         if restored > 0:

@@ -28,5 +28,7 @@
 - An obstacle's light is rounded down to a minute, and "sunny per day" to the nearest. Totals are exact.
 - Obstacles are numbered in the file's order, and may share a name. The list has them all. Where the
   chart is crowded, those that take the least go without a number, but keep their name as a tooltip.
+- The list puts obstacles that tie in the file's order.
+- On the chart, a number's centre is within its own outline.
 - Long names are shortened with "…" in the picture.
 - `--out` replaces its file all at once, and is refused if it names the garden file.

@@ -45,20 +45,32 @@ by the light that removing just that one would restore, with dappled time counti
 
 ## What's proved, and what's only tested
 
-Proved, given where the sun is and which shapes hide it:
-- Each day's sunny, dappled and shaded minutes add up exactly to its daylight, and so do each month's.
+The proofs start from the garden as it was read, and take three things as given: the formula for the
+sun's position, whether a shape hides the sun, and the lengths of the months. From there it's proved that:
+- A day's daylight is the minutes in which the sun is above the horizon, on that date and at that latitude.
+- Each of those minutes is counted once, as sunny, dappled or shaded, with its own month's leaves. So
+  the three add up exactly to the daylight, for each day, each month and the year.
 - A minute is shaded only if something other than a bare tree hides the sun.
-- An obstacle's credit for a day is exactly the difference between that day with it and without it.
-  Together, a day's credits never come to more light than was lost.
-- The obstacles picked as the biggest takers are just those with the largest credit, if it's above zero.
+- A month's and the year's totals and credits count each of their days once.
+- An obstacle's credit for a day, a month or the year is exactly the difference between that time with
+  it and without it, and is never negative. Together, a day's credits never come to more light than was lost.
+- The ranking has each obstacle once, in order of the light that removing it would restore, with dappled
+  time counting half. Obstacles that tie keep the file's order.
+- The headline is worded from the year's true credits. It names the obstacle that takes the most, calls
+  a tie a tie, and names none if no removal would restore any light.
 
-Only tested:
-- The sun's position, which minutes are daylight, and which shapes hide the sun.
-- Giving each day its month's leaves, adding up the days' credits to a year's, and counting dappled
-  time as half. test/shadows.py compares these, and every day's minutes, with a separate model that
-  casts shadows on the ground.
-- Reading the garden, and all that's drawn or printed, including that an outline covers just the sky
-  that its obstacle hides.
+The proofs stop at those numbers, that order and the headline's words. These are only tested:
+- The sun's position, which shapes hide it, and the calendar. test/shadows.py compares every day's
+  minutes, every monthly total, the list and the headline with a separate model that casts shadows on
+  the ground. Its ten gardens run from pole to pole. The model uses the same formula for the sun's
+  declination, which is compared with an almanac on just six dates.
+- Reading the garden, including its months in leaf.
+- Writing numbers as hours and minutes, shortening names, and putting the results in the CSV or on the page.
+- Where things are in the finished SVG. test/chart.py checks the compass, the arcs and their colours, the
+  hour lines and their labels. test/outlines.py checks, to a pixel, that an outline covers just the sky
+  that its obstacle hides, and that its number is on it. test/bars.py checks the bars against the figures.
 
-Ranges and impossible obstacles are checked as the garden is read. A small garden takes a fraction of
-a second, and one of 15,000 obstacles takes about 70 seconds and 150 MB.
+No test renders the SVG, so its colours and fonts, and whether its text fits, have only been looked at.
+
+Ranges and impossible obstacles are checked at run time, as the garden is read. A small garden takes a
+fraction of a second, and one of 15,000 obstacles takes about 70 seconds and 150 MB.

@@ -77,6 +77,14 @@ test "a file that can't be read or written is reported, and the garden is never 
   })
 }
 
+test "a garden that comes by standard input isn't overwritten either" with scenarios {
+  with_tool(() => {
+    result = run_command("- -o equator.json", input: equator)
+    expect read_file("equator.json") == equator
+    expect result.exit_code == 3
+  })
+}
+
 // Changes one byte of a valid garden, or truncates it there.
 test "a damaged garden is read or refused, with no panic or hang" (position: u16, new_byte: u8?) {
   var input = copy london

@@ -1,0 +1,40 @@
+#!/bin/sh
+# However the garden gets to the program, and whatever --out calls it, it's never overwritten.
+set -eu
+
+london="$(dirname "$0")/../examples/london.json"
+status=0
+
+for way in \
+  '"$PROGRAM" garden.json "$@"' \
+  '"$PROGRAM" soft.json "$@"' \
+  '"$PROGRAM" - "$@" < garden.json' \
+  '"$PROGRAM" - "$@" <> garden.json' \
+  '"$PROGRAM" /dev/stdin "$@" < garden.json' \
+  'cat garden.json | "$PROGRAM" - "$@"' \
+  'cat garden.json | "$PROGRAM" /dev/stdin "$@"'
+do
+  for out in garden.json "$PWD/garden.json" soft.json hard.json; do
+    for format in "" --days; do
+      rm -f ./*.json
+      cat "$london" > garden.json
+      ln -s garden.json soft.json
+      ln garden.json hard.json
+
+      code=0
+      sh -c "$way" sh $format -o "$out" 2> err || code=$?
+      if [ "$code" != 3 ] || ! cmp -s garden.json "$london"; then
+        echo "not refused: $way, with $format -o $out"
+        status=1
+      fi
+    done
+  done
+
+  # Any other file is replaced, even one of the garden's size.
+  cat "$london" > garden.json
+  tr 5 6 < garden.json > other
+  sh -c "$way" sh -o other
+  grep -q '^<svg ' other
+done
+
+exit $status

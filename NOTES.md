@@ -31,4 +31,5 @@
 - The list puts obstacles that tie in the file's order.
 - On the chart, a number's centre is within its own outline.
 - Long names are shortened with "…" in the picture.
-- `--out` replaces its file all at once, and is refused if it names the garden file.
+- `--out` replaces its file all at once. It's refused if that file holds the very garden that was read,
+  whether by name or from standard input.

@@ -19,8 +19,11 @@ Options is cli.Cli { garden as "GARDEN", out as "-o --out" }
 // Each holds the message for the user.
 type Failure = bad_garden(Text) | read_failed(Text) | write_failed(Text)
 
-fn read_garden(file: cli.FileOrDash) -> Garden {
-  source = io.reader_or_stdin(file.path()).read_all() catch e { fail Failure.read_failed("{e}") }
+fn read_source(file: cli.FileOrDash) -> List<u8> {
+  io.reader_or_stdin(file.path()).read_all() catch e { fail Failure.read_failed("{e}") }
+}
+
+fn read_garden(source: [u8]) -> Garden {
   garden.read(source) catch e {
     fail Failure.bad_garden(match e {
       BadObstacle(bad) => "obstacle {bad.number} ({bad.name}): {bad.problem.message}"
@@ -34,16 +37,20 @@ fn describe(error: json.Error, source: [u8]) -> Text {
   "line {scan.position(source.utf8_lossy(), offset).line}: {error}"
 }
 
-fn overwrites_garden(options: Options) -> Bool {
-  options.garden.path() is some(input)
-    and options.out is some(out)
-    and io.is_same_file(input, out.path())
+// A garden that's piped in has no path to compare, so its file is known by what it holds.
+fn overwrites_garden(out: cli.File?, source: [u8]) -> Bool {
+  out is some(file)
+    and io.stat(file.path()) is some(stat)
+    and stat.kind is :file
+    and stat.size == source.size
+    and io.read(file.path()) == source
 }
 
 fn run(options: Options) {
-  plan = read_garden(options.garden)
-  if overwrites_garden(options) catch e { fail Failure.write_failed("{e}") } {
-    fail Failure.write_failed("--out is the garden file itself")
+  source = read_source(options.garden)
+  plan = read_garden(source)
+  if overwrites_garden(options.out, source) catch e { fail Failure.write_failed("{e}") } {
+    fail Failure.write_failed("--out is the garden file itself, or a copy of it")
   }
 
   found = year.survey_year(plan)

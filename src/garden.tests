@@ -113,3 +113,17 @@ test "a number out of range, a missing field or a misspelled one is refused" {
     ..,
   }
 }
+
+test "a building's sides may not cross at one of its corners, or go around it twice" {
+  // This is an L with its corners out of order. Its second side runs through its last corner.
+  expect building("[[0,0],[6,0],[0,6],[3,6],[6,3],[3,3]]") fails BadObstacle {
+    problem: :sides_cross,
+    ..,
+  }
+
+  // The spot is inside this one.
+  expect building("[[0,0],[30,0],[10,40],[0,0],[30,0],[10,40]]") fails BadObstacle {
+    problem: :sides_cross,
+    ..,
+  }
+}

@@ -127,3 +127,70 @@ test "a building's sides may not cross at one of its corners, or go around it tw
     ..,
   }
 }
+
+// How many times a walk along the corners goes around a place, found by adding up angles.
+fn laps_around(corners: [(Int, Int)], east: F64, north: F64) -> Int {
+  bearings = corners.map(((x, y)) => (F64(x) - east).atan2(F64(y) - north).to_degrees())
+  var degrees = 0.0
+  for index, bearing in bearings {
+    turn = bearings[(index + 1) % bearings.size] - bearing
+    degrees += turn - 360.0 * (turn / 360.0).round()
+  }
+
+  (degrees / 360.0).round().to_int() else panic("it's a few laps")
+}
+
+// Whether the corners go around each place once or not at all, and always in the same direction.
+// These places are on no line between corners, and any triangle of corners has one inside it.
+fn is_in_order(corners: [(Int, Int)]) -> Bool {
+  var laps = Set.of([0])
+  for x in 0..9 {
+    for y in 0..9 {
+      laps.add(laps_around(corners, F64(x) / 3.0 + 0.001, F64(y) / 3.0 + 0.00027))
+    }
+  }
+
+  laps.keys().sorted() is [0] | [0, 1] | [-1, 0]
+}
+
+fn area(a: (Int, Int), b: (Int, Int), c: (Int, Int)) -> Int {
+  (b.0 - a.0) * (c.1 - a.1) - (b.1 - a.1) * (c.0 - a.0)
+}
+
+fn sides_cross_midway(corners: [(Int, Int)]) -> Bool {
+  sides = List.filled_by(corners.size, at => (corners[at], corners[(at + 1) % corners.size]))
+  sides.any(((a, b)) => {
+    sides.any(((c, d)) => area(a, b, c) * area(a, b, d) < 0 and area(c, d, a) * area(c, d, b) < 0)
+  })
+}
+
+// The corners are from 0 to 3.
+fn expect_refused_just_if_crossed(corners: [(Int, Int)]) {
+  listed = "[" + corners.map(((east, north)) => "[{east}, {north}]").join(", ") + "]"
+  if sides_cross_midway(corners) or not is_in_order(corners) {
+    expect building(listed) fails BadObstacle { problem: :sides_cross, .. }
+  } else {
+    expect building(listed) succeeds
+  }
+}
+
+test "every order of a T's corners is refused just if its sides cross" {
+  for order in 0..5040 {
+    var left: List<(Int, Int)> = [(3, 0), (3, 1), (2, 1), (2, 2), (1, 2), (1, 1), (0, 1)]
+    var corners: List<(Int, Int)> = [(0, 0)], digits = order
+    for choices in reverse 1..=7 {
+      corners.push(left.remove(digits % choices))
+      digits /= choices
+    }
+
+    expect_refused_just_if_crossed(corners)
+  }
+}
+
+type GridLine = Int where 0 <= it <= 3
+type GridCorners = List<(GridLine, GridLine)> where 3 <= it.size <= 10
+
+// So small a grid makes corners repeat, and sides touch and overlap.
+test "any building is refused just if its sides cross" (corners: GridCorners) {
+  expect_refused_just_if_crossed(corners.map(((east, north)) => (Int(east), Int(north))))
+}

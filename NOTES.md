@@ -24,6 +24,8 @@
 - A garden is refused if it has an unknown field, a blank name, a wall with no length, a wall or a side
   within 1 mm of the spot, a building that contains the spot or whose sides cross, or a crown whose
   base isn't below its top. The spot may be under a tree.
+- A building's sides may touch, so one outline can double back to leave out a courtyard. They count as
+  crossing if they cross at a corner, or go around the same ground twice.
 - Obstacles that tie for the most light are reported as a tie. Two are named, and of more, the first.
 - An obstacle's light is rounded down to a minute, and "sunny per day" to the nearest. Totals are exact.
 - Obstacles are numbered in the file's order, and may share a name. The list has them all. Where the

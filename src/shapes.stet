@@ -61,14 +61,24 @@ pub fn sides(corners: [Point], height: F64) -> List<Panel> {
   })
 }
 
-// Whether the spot is inside a closed ring of panels.
-pub fn surrounds_spot(ring: [Panel]) -> Bool {
-  crossings_to_east = ring.count(side => {
-    Panel { from, to, .. } = side.anticlockwise()
-    from.north <= 0.0 < to.north
+// How many times a closed ring of panels goes anticlockwise around a place. Each side that passes
+// to the east of the place counts 1 if it runs north, and -1 if it runs south.
+fn windings(ring: [Panel], place: Point) -> Int {
+  ring.sum(side => {
+    from = side.from.relative_to(place)
+    to = side.to.relative_to(place)
+    if from.north <= 0.0 < to.north and cross(from, to) > 0.0 {
+      1
+    } else if to.north <= 0.0 < from.north and cross(from, to) < 0.0 {
+      -1
+    } else {
+      0
+    }
   })
+}
 
-  crossings_to_east % 2 == 1
+pub fn surrounds_spot(ring: [Panel]) -> Bool {
+  windings(ring, Point { east: 0.0, north: 0.0 }) != 0
 }
 
 pub fn Point.relative_to(self, origin: Point) -> Point {
@@ -85,8 +95,29 @@ fn Panel.separates(self, other: Panel) -> Bool {
   min(a, b) < -margin and max(a, b) > margin
 }
 
+// Places a millimetre to each side of the panel, a little way in from each of its ends.
+fn Panel.beside_ends(self) -> List<Point> {
+  along = @to.relative_to(@from)
+  length = along.east.hypot(along.north)
+  if length < millimetre { return [] }
+  inset = min(50.0 * millimetre, length / 2.0)
+  [inset, length - inset].flat_map(ahead => {
+    [-millimetre, millimetre].map(aside => Point {
+      east: @from.east + (along.east * ahead - along.north * aside) / length,
+      north: @from.north + (along.north * ahead + along.east * aside) / length,
+    })
+  })
+}
+
+// Sides may touch, as where a ring doubles back to leave out a courtyard.
 pub fn crosses_itself(ring: [Panel]) -> Bool {
-  ring.any(a => ring.any(b => a.separates(b) and b.separates(a)))
+  if ring.any(a => ring.any(b => a.separates(b) and b.separates(a))) { return true }
+
+  // Sides can also cross at a corner, or along a stretch that they share. The ring then goes around
+  // some patch of ground twice, or the wrong way, and every patch is beside the end of some side.
+  var found = Set.of([0])
+  for place in ring.flat_map(side => side.beside_ends()) { found.add(windings(ring, place)) }
+  found.keys().sorted() is not [0] | [0, 1] | [-1, 0]
 }
 
 // Rescales a vector to the space in which this crown is a ball of radius 1.

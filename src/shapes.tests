@@ -53,14 +53,27 @@ test "a panel's distance is to its nearest point" {
   expect Panel { from: point(3.0, 4.0), to: point(3.0, 4.0), height: 1.0 }.distance() == 5.0
 }
 
+fn turned(corners: [(Int, Int)], tenths: Int) -> List<Panel> {
+  turn = direction(F64(tenths) / 10.0, 0.0)
+  points = corners.map(((x, y)) => {
+    point(F64(x) * turn.north + F64(y) * turn.east, F64(y) * turn.north - F64(x) * turn.east)
+  })
+
+  sides(points, 3.0)
+}
+
 test "a horseshoe's sides don't cross, however it's turned" {
   horseshoe = [(0, 0), (9, 0), (9, 7), (6, 7), (6, 3), (3, 3), (3, 7), (0, 7)]
-  for tenths in 0..3600 {
-    turn = direction(F64(tenths) / 10.0, 0.0)
-    corners = horseshoe.map(((x, y)) => {
-      point(F64(x) * turn.north + F64(y) * turn.east, F64(y) * turn.north - F64(x) * turn.east)
-    })
+  for tenths in 0..3600 { expect not crosses_itself(turned(horseshoe, tenths)) }
+}
 
-    expect not crosses_itself(sides(corners, 3.0))
+test "sides that only touch don't cross, and those that cross at a corner do, however they're turned" {
+  outside = [(-4, -4), (4, -4), (4, 4), (-4, 4), (-4, -4)]
+  courtyard = [(-2, -2), (-2, 2), (2, 2), (2, -2), (-2, -2)]
+  crossed = [(0, 0), (6, 0), (0, 6), (3, 6), (6, 3), (3, 3)]
+  for tenths in 0..3600 {
+    cloister = turned(outside[..] + courtyard, tenths)
+    expect not crosses_itself(cloister) and not surrounds_spot(cloister)
+    expect crosses_itself(turned(crossed, tenths))
   }
 }

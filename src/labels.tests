@@ -1,4 +1,6 @@
 import ./light { Obstacle }
+import ./reading { words_in }
+import ./shapes { Point }
 
 test "a label takes the first free place, and there may be none" {
   var labels = Labels {}
@@ -45,4 +47,16 @@ test "every place for a number is on its crown, even one that curves along the h
   centre = Vector { east: 23.2, north: 2.7, up: half_height + 0.17 }
   shape = Shape.crown(Crown { centre, radius, half_height })
   expect badge_places(shape).all(place => shape.hides(toward(place)))
+}
+
+test "a narrow wall that lies under an hour's label still gets its number" {
+  panel = Panel {
+    from: Point { east: 17.0, north: 7.0 },
+    to: Point { east: 20.0, north: 10.0 },
+    height: 7.0,
+  }
+
+  wall = Obstacle { name: "Gable", kind: :wall, shape: :panels([panel]) }
+  words = words_in(draw(Garden { name: "", latitude: 22.0, obstacles: [wall] }, [0]).text())
+  expect words.has("1") and words.has("6h")
 }

@@ -60,3 +60,43 @@ test "a narrow wall that lies under an hour's label still gets its number" {
   words = words_in(draw(Garden { name: "", latitude: 22.0, obstacles: [wall] }, [0]).text())
   expect words.has("1") and words.has("6h")
 }
+
+// All that's written on a chart apart from its degrees, in alphabetical order.
+fn names_on_chart(latitude: Latitude, obstacles: [Obstacle]) -> List<Text> {
+  ranked = List.filled_by(obstacles.size, index => index)
+  drawn = draw(Garden { name: "", latitude, obstacles }, ranked)
+  words_in(drawn.text()).filter(word => not word.ends_with("°")).sorted()
+}
+
+// A speck has room for its number in just one place.
+fn expect_room_for_speck(latitude: Latitude, place: Vector) {
+  crown = Crown { centre: place.times(1000.0 / place.length()), radius: 0.1, half_height: 0.1 }
+  speck = Obstacle { name: "Speck", kind: :tree([]), shape: :crown(crown) }
+  expect names_on_chart(latitude, [speck]) == (names_on_chart(latitude, []) + ["1"]).sorted()
+}
+
+test "an obstacle that's by any hour or month gets its number, and they keep their names" {
+  latitude = F64(each(-90, -67, -34, 0, 5, 22, 41, 52, 60, 66, 78))
+  for hour in 0..24 {
+    for place in hour_places(latitude, hour).first_items(1) {
+      if toward(place).up > 0.0 { expect_room_for_speck(latitude, toward(place)) }
+    }
+  }
+
+  for month in Month.all {
+    for place in month_places(latitude, month).first_items(1) {
+      expect_room_for_speck(latitude, Vector { ..toward(place), up: max(toward(place).up, 0.001) })
+    }
+  }
+}
+
+type Tenths = Int where 0 <= it < 3600
+
+test "a lone obstacle gets its number wherever it is, and no hour or month loses its name" (
+  latitude: Tenths,
+  bearing: Tenths,
+  altitude: Tenths,
+) {
+  place = direction(F64(bearing) / 10.0, F64(altitude + 1) / 40.0)
+  expect_room_for_speck(F64(latitude) / 20.0 - 90.0, place)
+}

@@ -28,8 +28,9 @@
   crossing if they cross at a corner, or go around the same ground twice.
 - Obstacles that tie for the most light are reported as a tie. Two are named, and of more, the first.
 - An obstacle's light is rounded down to a minute, and "sunny per day" to the nearest. Totals are exact.
-- Obstacles are numbered in the file's order, and may share a name. The list has them all. Where the
-  chart is crowded, those that take the least go without a number, but keep their name as a tooltip.
+- Obstacles are numbered in the file's order, and may share a name. The list has them all. On the
+  chart, those that take the most are numbered first, and an hour's or a month's label moves to make
+  room if it can. One that still has no room goes without a number, but keeps its name as a tooltip.
 - The list puts obstacles that tie in the file's order.
 - On the chart, a number's centre is within its own outline.
 - Long names are shortened with "…" in the picture.

@@ -16,23 +16,62 @@ fn Area.overlaps(self, other: Area) -> Bool {
     and 2.0 * (@centre.y - other.centre.y).abs() < @height + other.height
 }
 
-type Labels { taken: List<Area> = [], drawn: List<Html> = [] }
+type Face = words(class: Text, words: Text) | badge(colour: Text, number: Int)
 
-fn Labels.reserve(edit self, places: [Pixel], width: F64, height: F64) -> Pixel? {
-  for centre in places {
-    area = Area { centre, width, height }
-    if not @taken.any(other => other.overlaps(area)) {
-      @taken.push(area)
-      return centre
+// Its places start with the best.
+data Label { face: Face, places: List<Pixel> }
+
+fn Label.area_at(self, centre: Pixel) -> Area {
+  match @face {
+    :words(_, words) => Area { centre, width: 7.0 * F64(words.char_count()) + 3.0, height: 13.0 }
+    :badge(_, number) => Area { centre, width: svg.badge_width(number) + 2.0, height: 22.0 }
+  }
+}
+
+data Placed { label: Label, area: Area }
+
+fn Placed.draw(self) -> Html {
+  centre = @area.centre
+  match @label.face {
+    :words(class, words) => svg.text("label {class}", centre.x, centre.y, words)
+    :badge(colour, number) => svg.badge(colour, centre, number)
+  }
+}
+
+type Labels { placed: List<Placed> = [] }
+
+// Returns false if none of its places is free.
+fn Labels.add(edit self, label: Label) -> Bool {
+  for centre in label.places {
+    area = label.area_at(centre)
+    if not @placed.any(other => other.area.overlaps(area)) {
+      @placed.push(Placed { label, area })
+      return true
     }
   }
 
-  none
+  false
 }
 
 fn Labels.write(edit self, class: Str, words: Str, places: [Pixel]) {
-  place = @reserve(places, 7.0 * F64(words.char_count()) + 3.0, 13.0) else return
-  @drawn.push(svg.text("label {class}", place.x, place.y, words))
+  _ = @add(Label { face: :words(class, words), places })
+}
+
+// Takes the first place at which only words are in the way, if they all have somewhere else to go.
+fn Labels.squeeze_in(edit self, label: Label) {
+  for centre in label.places {
+    area = label.area_at(centre)
+    if @placed.any(other => other.area.overlaps(area) and other.label.face is :badge(_, _)) {
+      continue
+    }
+
+    var rearranged = Labels { placed: @placed.filter(other => not other.area.overlaps(area)) }
+    rearranged.placed.push(Placed { label, area })
+    if @placed.all(other => not other.area.overlaps(area) or rearranged.add(other.label)) {
+      @placed = rearranged.placed
+      return
+    }
+  }
 }
 
 // Obstacles get their numbers in the order of `ranked`, so a crowd only loses the least important.
@@ -57,10 +96,12 @@ pub fn draw(garden: Garden, ranked: [Int]) -> Html {
 
   for index in ranked {
     obstacle = garden.obstacles[index]
-    number = index + 1
-    place = labels.reserve(badge_places(obstacle.shape), svg.badge_width(number) + 2.0, 22.0)
-      else continue
-    labels.drawn.push(svg.badge(sky_chart.colour_class(obstacle.kind), place, number))
+    badge = Label {
+      face: :badge(sky_chart.colour_class(obstacle.kind), index + 1),
+      places: badge_places(obstacle.shape),
+    }
+
+    if not labels.add(badge) { labels.squeeze_in(badge) }
   }
 
   // The altitudes go toward the pole, where the sun seldom is.
@@ -69,14 +110,21 @@ pub fn draw(garden: Garden, ranked: [Int]) -> Html {
     labels.write("degrees", "{altitude}°", [pixel(direction(bearing, F64(altitude)))])
   }
 
-  "{labels.drawn}"
+  "{labels.placed.map(placed => placed.draw())}"
 }
 
-// Just past the summer end of the hour line, if the line is on the chart.
+// Just past the summer end of the hour line, if the line is on the chart. If there's no room, the
+// hour goes on its line, or beside the end of it.
 fn hour_places(latitude: Latitude, hour: Int) -> List<Pixel> {
   summer = if latitude < 0.0 { -sun.axial_tilt } else { sun.axial_tilt }
-  if sun.position(latitude, summer, F64(hour)).up <= 0.0 { return [] }
-  [pixel(sun.position(latitude, summer * 1.17, F64(hour)))]
+  line = List.filled_by(17, step => {
+    sun.position(latitude, summer * F64(8 - step) / 8.0, F64(hour))
+  })
+
+  if line[0].up <= 0.0 { return [] }
+  past_end = sun.position(latitude, summer * 1.17, F64(hour))
+  beside_end = [-0.28, 0.28].map(shift => sun.position(latitude, summer, F64(hour) + shift))
+  ([past_end] + line.filter(position => position.up > 0.0) + beside_end).map(pixel)
 }
 
 // January to June are named at sunrise and the rest at sunset, as neighbouring arcs belong to

@@ -4,10 +4,11 @@ import ./shapes { Point }
 
 test "a label takes the first free place, and there may be none" {
   var labels = Labels {}
-  places = [0.0, 9.0, 10.0].map(x => Pixel { x, y: 0.0 })
-  expect labels.reserve(places, 10.0, 10.0) == places[0]
-  expect labels.reserve(places, 10.0, 10.0) == places[2]
-  expect labels.reserve(places, 10.0, 10.0) is none
+  label = Label { face: :words("", "N"), places: [0.0, 9.0, 10.0].map(x => Pixel { x, y: 0.0 }) }
+  expect labels.add(label)
+  expect labels.add(label)
+  expect not labels.add(label)
+  expect labels.placed.map(placed => placed.area.centre) == [label.places[0], label.places[2]]
 }
 
 test "every arc is named, at every latitude" {

@@ -1,10 +1,10 @@
 #!/usr/bin/env python3
 # Checks that each thing on the finished sky chart is where model.py says that it belongs.
 import datetime, itertools, multiprocessing
-from math import degrees, radians
+from math import copysign, cos, degrees, radians, sin
 
 import model
-from gardens import GARDENS, run, site
+from gardens import GARDENS, run, site, tree
 from model import MONTHS, TILT
 from picture import Picture, children, distance_to_line, place, points, title
 
@@ -51,7 +51,7 @@ def check_hours(picture, latitude):
         expect_same_curve(points(path.get("d")), line[:-1:10] + line[-1:], ends=short)
 
     labels = picture.find("text", "label", "time")
-    assert [label.text for label in labels] == list(lines), [label.text for label in labels]
+    assert sorted(label.text for label in labels) == sorted(lines), [label.text for label in labels]
     for label in labels:
         gaps = {hour: min(abs(place(label) - pixel) for pixel in line) for hour, line in lines.items()}
         assert min(gaps, key=gaps.get) == label.text and gaps[label.text] < 30, (label.text, gaps)
@@ -97,7 +97,20 @@ def check(garden):
         raise AssertionError(garden["name"]) from error
 
 
+# Tiny crowns are where the hours' and months' labels would be, so those have to make way.
+def crowded_garden(latitude):
+    places = [model.sun_at(latitude, copysign(1.17 * TILT, latitude), hour) for hour in range(24)]
+    places += [(0.002, radians(bearing)) for bearing in range(0, 360, 8)]
+    crowns = [
+        tree("Speck", (100 * cos(up) * sin(bearing), 100 * cos(up) * cos(bearing)), 100 * sin(up) + 0.1, 0.2, "never", crown_base=100 * sin(up) - 0.1)
+        for up, bearing in places
+        if up > 0.001
+    ]
+    return site(f"Crowded at {latitude}", latitude, *crowns)
+
+
 if __name__ == "__main__":
     fields = [site(f"A field at {latitude}", latitude) for latitude in range(-84, 90, 12)]
+    crowded = [crowded_garden(latitude) for latitude in [-67, -34, 5, 22, 51.5, 90]]
     with multiprocessing.Pool() as pool:
-        pool.map(check, GARDENS + fields, chunksize=1)
+        pool.map(check, GARDENS + fields + crowded, chunksize=1)

@@ -33,6 +33,6 @@
   room if it can. One that still has no room goes without a number, but keeps its name as a tooltip.
 - The list puts obstacles that tie in the file's order.
 - On the chart, a number's centre is within its own outline.
-- Long names are shortened with "…" in the picture.
+- Long names are shortened with "…" in the picture, and wide ones are set in smaller type.
 - `--out` replaces its file all at once. It's refused if that file holds the very garden that was read,
   whether by name or from standard input.

@@ -69,8 +69,10 @@ The proofs stop at those numbers, that order and the headline's words. These are
 - Where things are in the finished SVG. test/chart.py checks the compass, the arcs and their colours, the
   hour lines and their labels. test/outlines.py checks, to a pixel, that an outline covers just the sky
   that its obstacle hides, and that its number is on it. test/bars.py checks the bars against the figures.
+- Whether text fits. test/fit.py measures it with Arial's widths, for names in Latin and Cyrillic letters.
 
-No test renders the SVG, so its colours and fonts, and whether its text fits, have only been looked at.
+No test renders the SVG, so its colours have only been looked at. In another font or script, a long
+name may not fit.
 
 Ranges and impossible obstacles are checked at run time, as the garden is read. A small garden takes a
 fraction of a second, and one of 15,000 obstacles takes about 70 seconds and 150 MB.

@@ -111,7 +111,7 @@ fn duration(minutes: Int) -> Text { "{(minutes / 60).with_commas()} h {minutes %
 pub fn draw(obstacles: [Obstacle], credits: [Credit], tally: Tally) -> Html {
   Verdict { headline, detail } = verdict(obstacles, credits, tally)
   var parts: List<Html> = [
-    svg.text("heading", left, top, headline),
+    svg.fitted_text("heading", left, top, headline, size: 18.0, room: right - left),
     svg.text("", left, top + 26.0, detail),
   ]
   most = credits.map(credit => credit.half_minutes()).max() else return "{parts}"
@@ -153,9 +153,11 @@ fn draw_column_titles() -> Html {
 fn draw_obstacle(obstacle: Obstacle, number: Int, y: F64) -> Html {
   colour = sky_chart.colour_class(obstacle.kind)
   width = svg.badge_width(number)
+  name = unicode.truncate(obstacle.name, 22)
+  name_left = left + width + 8.0
   var parts: List<Html> = [
     svg.badge(colour, Pixel { x: left + width / 2.0, y }, number),
-    svg.text("", left + width + 8.0, y, unicode.truncate(obstacle.name, 22)),
+    svg.fitted_text("", name_left, y, name, size: 13.0, room: leaves_left - name_left - 3.0),
   ]
   if obstacle.kind is :tree(months_in_leaf) {
     for index, month in Month.all {

@@ -1,5 +1,6 @@
 // Small pieces of SVG. Their classes are styled in style.html.
 import markup
+import unicode
 
 // A position on the page.
 pub data Pixel { x: F64, y: F64 }
@@ -22,6 +23,23 @@ pub fn circle(class: Str, centre: Pixel, radius: F64) -> Html {
 // The text is centred vertically on `y`.
 pub fn text(class: Str, x: F64, y: F64, words: Str) -> Html {
   "<text class='{class}' x='{number(x)}' y='{number(y)}' dy='.35em'>{words}</text>\n"
+}
+
+// Like `text`, but in smaller type if it might be wider than `room`. `size` is its class's font
+// size.
+pub fn fitted_text(class: Str, x: F64, y: F64, words: Str, size: F64, room: F64) -> Html {
+  width = words.char_list().sum(widest)
+  if width * size <= room { return text(class, x, y, words) }
+  smaller = (10.0 * room / width).floor() / 10.0
+  "<text class='{class}' x='{number(x)}' y='{number(y)}' dy='.35em' style='font-size: {smaller}px'>{words}</text>\n"
+}
+
+// A generous guess at a character's width in Helvetica or Arial, as a share of the font's size.
+fn widest(character: Char) -> F64 {
+  if " ',./Iijl".contains("{character}") { return 0.28 }
+  if "()-:frt".contains("{character}") { return 0.39 }
+  if "%&@MWmw…—ÆŒæœЖМФШЩЪЫЮжмфшщъыю".contains("{character}") { return 1.03 }
+  if unicode.is_upper(character) { 0.78 } else { 0.62 * F64(unicode.char_width(character)) }
 }
 
 // The numbered disc that stands for an obstacle. Long numbers stretch it.

@@ -63,7 +63,7 @@ The proofs stop at those numbers, that order and the headline's words. These are
 - The sun's position, which shapes hide it, and the calendar. test/shadows.py compares every day's
   minutes, every monthly total, the list and the headline with a separate model that casts shadows on
   the ground. Its ten gardens run from pole to pole. The model uses the same formula for the sun's
-  declination, which is compared with an almanac on just six dates.
+  declination, which is compared with a more exact formula on every date, and an almanac on six.
 - Reading the garden, including its months in leaf.
 - Writing numbers as hours and minutes, shortening names, and putting the results in the CSV or on the page.
 - Where things are in the finished SVG. test/chart.py checks the compass, the arcs and their colours, the

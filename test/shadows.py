@@ -1,9 +1,10 @@
 #!/usr/bin/env python3
 # Compares every figure that the built program gives with model.py's. Each credit is found by
 # leaving the obstacle out.
-import multiprocessing
+import datetime, multiprocessing
 import xml.etree.ElementTree as xml
 from collections import Counter
+from math import asin, cos, radians, sin
 
 import model
 from gardens import GARDENS, run
@@ -80,6 +81,17 @@ def check_ranking(words, names, year):
     assert found == expected, (found, expected)
 
 
+# The model shares the program's short formula. This is the longer one in Meeus's Astronomical
+# Algorithms, chapter 25, for noon at Greenwich.
+def apparent_declination(date):
+    t = (date - datetime.date(2000, 1, 1)).days / 36525
+    anomaly, node = radians(357.52911 + 35999.05029 * t), radians(125.04 - 1934.136 * t)
+    centre = (1.914602 - 0.004817 * t) * sin(anomaly) + 0.019993 * sin(2 * anomaly) + 0.000289 * sin(3 * anomaly)
+    longitude = 280.46646 + 36000.76983 * t + centre - 0.00569 - 0.00478 * sin(node)
+    tilt = 23.439291 - 0.0130042 * t + 0.00256 * cos(node)
+    return asin(sin(radians(tilt)) * sin(radians(longitude)))
+
+
 # Returns the garden's headline.
 def check(garden):
     days = {
@@ -97,6 +109,9 @@ def check(garden):
 
 
 if __name__ == "__main__":
+    for date in DATES:
+        assert abs(model.declination(date) - apparent_declination(date)) < radians(0.005), date
+
     with multiprocessing.Pool() as pool:
         headlines = pool.map(check, GARDENS, chunksize=1)
 

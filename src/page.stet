@@ -20,7 +20,7 @@ const chart_bottom = sky_chart.centre.y + sky_chart.radius + 60.0
 pub fn draw(garden: Garden, found: Year) -> Text {
   proved require found.is_survey_of(garden)
 
-  // The headline and the list are drawn from this garden's true figures for the whole year.
+  // The headline is worded from this garden's true figures for the whole year.
   claim before ranking.verdict(obstacles, credits, tally) {
     identical(obstacles, garden.obstacles)
       and year.are_earned(credits, garden, dates_in_year())

@@ -52,6 +52,12 @@ fn verdict(obstacles: [Obstacle], credits: [Credit], tally: Tally) -> Verdict {
       == "{unicode.truncate(obstacles[biggest[0]].name, 16)} and {biggest.size - 1} others tie for taking the most light"
   }
 
+  // A tie's figure is the light that one of them takes, rounded down.
+  claim if biggest.size > 1 {
+    result.detail
+      == "Removing any one of them would restore {duration(worth(credits[biggest[0]]) / 2)} of light a year."
+  }
+
   // None is named if no removal would restore anything.
   claim if biggest.is_empty() {
     result.headline

@@ -7,6 +7,12 @@
 - **Is a tree in leaf full shade?** Here it is, and only bare trees give dappled light.
 - **Which daylight?** Here it's the minutes in which the sun's centre is above a level horizon, with
   no refraction. An almanac's day is about ten minutes longer at middle latitudes.
+- **Should a trunk cast shade?** Here it's drawn but casts none, so a spot near a tree seems sunnier than
+  it is. At 51.5° N, a trunk 0.6 m wide and 5 m high, 3 m south of the spot, would take 48 minutes of a
+  midwinter day and 166 hours of a year. Counting it needs a width for each trunk, and a ruling on
+  whether a bare tree's trunk may be full shade.
+- **Should the headline give the obstacle's number?** Here it gives just the name, cut to 32 characters,
+  or 16 in a tie. So among several called "Oak", only the list below it says which is meant.
 
 ## Rules that must always hold
 1. Sunny, dappled and shaded minutes add up exactly to each day's daylight.

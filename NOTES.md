@@ -1,29 +1,22 @@
 # Notes
 
 ## Open questions about the spec
-- **How much light is a dappled minute?** The spec doesn't say, but "takes away the most" has to
-  compare a bare tree with a wall. Here a dappled minute is worth half a sunny one. That weight only
-  affects the ranking and its "light" figure: sunny, dappled and shaded time is always shown apart.
-- **Is a tree in leaf full shade?** Here it is, and only bare trees give dappled light.
-- **Which daylight?** Here it's the minutes in which the sun's centre is above a level horizon, with
-  no refraction. An almanac's day is about ten minutes longer at middle latitudes.
-- **Should a trunk cast shade?** Here it's drawn but casts none, so a spot near a tree seems sunnier than
-  it is. At 51.5° N, a trunk 0.6 m wide and 5 m high, 3 m south of the spot, would take 48 minutes of a
-  midwinter day and 166 hours of a year. Counting it needs a width for each trunk, and a ruling on
-  whether a bare tree's trunk may be full shade.
-- **Should the headline give the obstacle's number?** Here it gives just the name, cut to 32 characters,
-  or 16 in a tie. So among several called "Oak", only the list below it says which is meant.
+None.
 
 ## Rules that must always hold
 1. Sunny, dappled and shaded minutes add up exactly to each day's daylight.
 2. A bare tree never counts as full shade, however many of them stand in a row.
 3. An obstacle is credited only with the light that removing it would really restore.
-4. The obstacle that's named is the one that takes away the most, and none is named if removing it
-   would restore nothing.
+4. The obstacle that's named is the one that takes away the most, over the season if one is given, and
+   none is named if removing it would restore nothing.
 5. The sun is where it really would be, in both hemispheres, in the tropics and at the poles.
 6. The picture agrees with the numbers: an outline covers just the sky that its obstacle hides.
+7. A spot never gets a sunnier class than its growing light earns, whatever the rounding.
+8. The rating promised without an obstacle is exactly the one that the garden gets once it's removed.
+9. A day's spells add up exactly to its sunny and dappled minutes in `--days`.
 
 ## Other rules
+- Daylight is the minutes in which the sun's centre is above a level horizon, with no refraction.
 - The year has 365 days, and each day has one declination. A minute is judged at its middle.
 - A tree is in leaf for whole months, whichever hemisphere it's in.
 - Heights and spreads run from 1 mm to 40,000 km, and coordinates stay within 40,000 km.
@@ -33,12 +26,18 @@
 - A building's sides may touch, so one outline can double back to leave out a courtyard. They count as
   crossing if they cross at a corner, or go around the same ground twice.
 - Obstacles that tie for the most light are reported as a tie. Two are named, and of more, the first.
+  The headline gives no obstacle's number.
 - An obstacle's light is rounded down to a minute, and "sunny per day" to the nearest. Totals are exact.
 - Obstacles are numbered in the file's order, and may share a name. The list has them all. On the
-  chart, those that take the most are numbered first, and an hour's or a month's label moves to make
+  chart, they get their numbers in the list's order, and an hour's or a month's label moves to make
   room if it can. One that still has no room goes without a number, but keeps its name as a tooltip.
 - The list puts obstacles that tie in the file's order.
 - On the chart, a number's centre is within its own outline.
 - Long names are shortened with "…" in the picture, and wide ones are set in smaller type.
+- The picture shows a season and its rating whenever `--season` is given, even as `Jan-Dec`. Months that
+  follow one another are shown as a range, so `april, May, Jun` reads `Apr-Jun`.
+- If the sun never rises in a season, the picture says so, and doesn't call the spot sunny.
+- A rating's "after noon" is averaged over the same days as the whole, and is rounded down by itself.
+- In the report, a control character is one of Unicode's: U+0000 to U+001F, and U+007F to U+009F.
 - `--out` replaces its file all at once. It's refused if that file holds the very garden that was read,
   whether by name or from standard input.

@@ -72,23 +72,26 @@ fn parse_month(text: Str) -> Month? {
   })
 }
 
-// Reads months such as "May-Oct" or "Jan, Jun-Aug", in calendar order. A range includes both of its
-// ends, and may run over the new year.
+// Reads months such as "May-Oct" or "Jan, Jun-Aug", in the order written and without repeats. A
+// range includes both of its ends, and may run over the new year.
 pub fn parse_months(text: Str) -> List<Month>? {
-  var chosen = [false; 12]
+  var chosen = List<Month>()
   for range in text.replace("–", "-").split(',') {
     (start, end) = range.cut('-')
     first = Int(try parse_month(start))
     last = Int(try parse_month(end else start))
-    for step in 0..=(last - first).floor_mod(12) { chosen[(first + step) % 12] = true }
+    for step in 0..=(last - first).floor_mod(12) {
+      chosen.push_unique(Month.all[(first + step) % 12])
+    }
   }
 
-  Month.all.filter(month => chosen[Int(month)])
+  chosen
 }
 
 expect parse_months("may-July") == [:may, :jun, :jul]
-expect parse_months("Nov – Feb") == [:jan, :feb, :nov, :dec]
-expect parse_months("Sep, Mar-Mar, Sep") == [:mar, :sep]
+expect parse_months("Nov – Feb") == [:nov, :dec, :jan, :feb]
+expect parse_months("Sep, Mar-Mar, Sep") == [:sep, :mar]
+expect parse_months("Jun, May-Jul") == [:jun, :may, :jul]
 expect parse_months(each("", "May-", "May-Jun-Jul", "Mai", "5-10", "May,")) is none
 
 test "every range of months is those met on the way from its first to its last" {
@@ -96,8 +99,43 @@ test "every range of months is those met on the way from its first to its last" 
     var met = List<Month>()
     for last in Month.all[Int(first)..] + Month.all[..Int(first)] {
       met.push(last)
-      expect parse_months("{first.short_title()}-{last.title}")
-        == met.sorted_by(month => Int(month))
+      expect parse_months("{first.short_title()}-{last.title}") == met
     }
   }
+}
+
+// The months that the user asked about, in her order.
+pub data Season { months: List<Month> }
+  where months.size > 0 and months.all(month => months.count(each => each == month) == 1)
+
+pub const whole_year = Season { months: Month.all }
+
+pub Season is FromText {
+  misfit = `must be months such as "Oct-Mar" or "Jan, Jun-Aug"`
+
+  fn read(text: Str) -> Season? { Season { months: try parse_months(text) } }
+}
+
+// Months that follow one another are written as a range.
+pub Season is Shown {
+  fn text(self) -> Text {
+    var ranges = List<Text>(), first = @months[0]
+    for at, month in @months {
+      next = @months.get(at + 1)
+      if next == Month.all[(Int(month) + 1) % 12] { continue }
+      end = if month == first { "" } else { "-{month.short_title()}" }
+      ranges.push("{first.short_title()}{end}")
+      first = next else break
+    }
+
+    ranges.join(", ")
+  }
+}
+
+expect "{whole_year}" == "Jan-Dec"
+expect "{Season { months: [:nov, :dec, :jan, :jun, :may] }}" == "Nov-Jan, Jun, May"
+
+test "a season reads back from its text" (first: Month, more: List<Month>) {
+  months = Set.of([first] + more).keys()
+  expect parse_months("{Season { months }}") == months
 }

@@ -40,7 +40,7 @@ test "a crown starts a third of the way up, unless the file says where" {
 }
 
 test "leaves are given as months, or by a word" {
-  expect tree(`"leaves": "Dec-Jan"`).kind == :tree([:jan, :dec])
+  expect tree(`"leaves": "Dec-Jan"`).kind == :tree([:dec, :jan])
   expect tree(`"leaves": "Evergreen"`).kind == :tree(Month.all)
   expect tree(`"leaves": "never"`).kind == :tree([])
 }

@@ -3,6 +3,7 @@ import io
 import json
 import scan
 import system
+import ./calendar { Season, whole_year }
 import ./garden { BadObstacle, Garden }
 import ./page
 import ./year
@@ -12,9 +13,12 @@ data Options {
   garden: cli.FileOrDash,  // the garden, as JSON, or - for standard input
   out: cli.File?,          // where to save the result, instead of printing it
   days: Bool,              // list each day's minutes as CSV, instead of drawing
+  season: Season?,         // the months that matter, such as Apr-Sep or "Jan, Jun-Aug"
 }
 
-Options is cli.Cli { garden as "GARDEN", out as "-o --out" }
+Options is cli.Cli {
+  garden as "GARDEN", out as "-o --out", season as "--season MONTHS"
+}
 
 // Each holds the message for the user.
 type Failure = bad_garden(Text) | read_failed(Text) | write_failed(Text)
@@ -54,7 +58,12 @@ fn run(options: Options) {
   }
 
   found = year.survey_year(plan)
-  output = if options.days { found.daily_table() } else { page.draw(plan, found) }
+  output = if options.days {
+    found.daily_table(options.season else whole_year)
+  } else {
+    page.draw(plan, found)
+  }
+
   io.save_or_print(options.out?.path(), add => add(output)) catch e {
     fail Failure.write_failed("{e}")
   }

@@ -13,8 +13,22 @@ const equator = """
      "leaves": "Dec-Feb"}]}
   """
 
+const hobart = """
+  \{"name": "Hobart\\nborder", "latitude": -42.9, "spot": [2, 1], "obstacles": [
+    \{"type": "building", "name": "House", "corners": [[-12, -3], [-3, -3], [-3, 8], [-12, 8]],
+     "height": 6},
+    \{"type": "tree", "name": "Walnut by the gate, the one that the neighbours own", "at": [4, 4],
+     "height": 11, "spread": 10, "crown_base": 2.5, "leaves": "Nov-Apr"}]}
+  """
+
 fn with_tool(scene: fn()) {
   scenarios.run(main, autostart: false, files: [("equator.json", equator)], scene)
+}
+
+fn prints(arguments: Str, input: [u8], stdout: Str) {
+  with_tool(() => {
+    expect run_command(arguments, input: input) == CommandResult { stdout }
+  })
 }
 
 fn failure(exit_code: u8, message: Str) -> CommandResult {
@@ -30,6 +44,24 @@ test "the table has a row for each day, and follows the leaves" with scenarios {
     expect rows[60] == "Mar,1,720,0,360,360"
     expect rows[334] == "Nov,30,720,0,360,360"
     expect rows[335] == "Dec,1,720,0,0,720"
+  })
+}
+
+test "a season lists only its months, in the order written and once each" with scenarios {
+  with_tool(() => {
+    year = run_command("equator.json --days").stdout.lines()
+    rows = run_command("equator.json --days --season Mar,Dec-Jan,Mar").stdout.lines()
+    expect rows == year[..1] + year[60..91] + year[335..] + year[1..32]
+  })
+}
+
+test "a season that isn't months exits with 2, and names the option" with scenarios {
+  season = each("evergreen", "never", "", "summer", "Apr-", "4-9", "Apr,,May")
+  format = each("", "--days")
+  with_tool(() => {
+    result = run_command("equator.json {format} --season={season}")
+    expect (result.exit_code, result.stdout) == (2, "")
+    expect result.stderr.contains(`--season must be months such as "Oct-Mar" or "Jan, Jun-Aug"`)
   })
 }
 
@@ -120,4 +152,75 @@ test "the most extreme sizes still make a picture of real numbers" with scenario
     expect picture.ends_with("</svg>\n")
     expect not picture.contains("nan") and not picture.contains("inf")
   })
+}
+
+test "a southern summer's days run over the new year" with scenarios {
+  table = """
+    month,day,daylight,sunny,dappled,shaded
+    Dec,1,894,286,0,608
+    Dec,2,896,288,0,608
+    Dec,3,898,289,0,609
+    Dec,4,898,289,0,609
+    Dec,5,900,291,0,609
+    Dec,6,902,292,0,610
+    Dec,7,902,292,0,610
+    Dec,8,904,292,0,612
+    Dec,9,904,293,0,611
+    Dec,10,906,294,0,612
+    Dec,11,906,294,0,612
+    Dec,12,906,294,0,612
+    Dec,13,908,295,0,613
+    Dec,14,908,296,0,612
+    Dec,15,908,296,0,612
+    Dec,16,908,296,0,612
+    Dec,17,910,297,0,613
+    Dec,18,910,297,0,613
+    Dec,19,910,297,0,613
+    Dec,20,910,297,0,613
+    Dec,21,910,297,0,613
+    Dec,22,910,297,0,613
+    Dec,23,910,297,0,613
+    Dec,24,910,297,0,613
+    Dec,25,910,297,0,613
+    Dec,26,910,297,0,613
+    Dec,27,908,296,0,612
+    Dec,28,908,296,0,612
+    Dec,29,908,296,0,612
+    Dec,30,908,295,0,613
+    Dec,31,906,294,0,612
+    Jan,1,906,294,0,612
+    Jan,2,904,293,0,611
+    Jan,3,904,293,0,611
+    Jan,4,902,292,0,610
+    Jan,5,902,292,0,610
+    Jan,6,900,291,0,609
+    Jan,7,900,291,0,609
+    Jan,8,898,289,0,609
+    Jan,9,896,288,0,608
+    Jan,10,896,288,0,608
+    Jan,11,894,286,0,608
+    Jan,12,892,285,0,607
+    Jan,13,892,284,0,608
+    Jan,14,890,283,0,607
+    Jan,15,888,282,0,606
+    Jan,16,886,280,0,606
+    Jan,17,884,280,0,604
+    Jan,18,882,279,0,603
+    Jan,19,880,278,0,602
+    Jan,20,878,276,0,602
+    Jan,21,876,275,0,601
+    Jan,22,874,273,0,601
+    Jan,23,872,272,0,600
+    Jan,24,870,271,0,599
+    Jan,25,868,270,0,598
+    Jan,26,866,269,0,597
+    Jan,27,864,268,0,596
+    Jan,28,862,266,0,596
+    Jan,29,860,265,0,595
+    Jan,30,856,263,0,593
+    Jan,31,854,262,0,592
+
+    """
+
+  prints("- --days --season Dec-Jan", hobart, table)
 }

@@ -1,5 +1,5 @@
 // Surveys a garden on every day of the year.
-import ./calendar { Date, Month, dates_in, dates_in_months, dates_in_year }
+import ./calendar { Date, Month, Season, dates_in, dates_in_months, dates_in_year }
 import ./garden { Garden }
 import ./light { Light, Obstacle }
 import ./sun { Latitude, suns_on }
@@ -169,10 +169,10 @@ fn add_credits(edit totals: List<Credit>, more: [Credit]) {
   for index, credit in more { totals[index] = totals[index].plus(credit) }
 }
 
-// The minutes of every day, as CSV.
-pub fn Year.daily_table(self) -> Text {
+// The minutes of each of the season's days, as CSV.
+pub fn Year.daily_table(self, season: Season) -> Text {
   var table = "month,day,daylight,sunny,dappled,shaded\n"
-  for day in @months.flat_map(month => month.days) {
+  for day in season.months.flat_map(month => @months[Int(month)].days) {
     Tally { sunny, dappled, shaded } = day.tally
     date = "{day.date.month.short_title()},{day.date.day}"
     table.add("{date},{day.daylight},{sunny},{dappled},{shaded}\n")

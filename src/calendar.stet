@@ -30,20 +30,12 @@ pub spec fn dates_in(month: Month) -> [Date] {
   range_list(0, month.days).map(index => Date { month, day: index + 1 })
 }
 
-// Each date of the year's first `count` months, once and in order.
-pub spec fn dates_in_months(count: Int) -> [Date] {
-  claim every date: Date {
-    result.count_of(date) == if Int(date.month) < count <= 12 { 1 } else { 0 }
-  }
+// The dates of these months, in order.
+pub spec fn dates_in_months(months: [Month]) -> [Date] {
+  claim every date: Date { result.count_of(date) == months.count_of(date.month) }
 
-  if 1 <= count <= 12 { dates_in_months(count - 1) + dates_in(Month.all[count - 1]) } else { [] }
-}
-
-pub spec fn dates_in_year() -> [Date] {
-  claim result.size == 365
-  claim every date: Date { result.count_of(date) == 1 }
-
-  dates_in_months(12)
+  last = months.last() else return []
+  dates_in_months(months[..months.size - 1]) + dates_in(last)
 }
 
 pub fn Month.dates(self) -> List<Date> {
@@ -109,6 +101,20 @@ pub data Season { months: List<Month> }
   where months.size > 0 and months.all(month => months.count(each => each == month) == 1)
 
 pub const whole_year = Season { months: Month.all }
+
+// Each date of a season once, and no other.
+pub spec fn dates_in_season(season: Season) -> [Date] {
+  claim every date: Date {
+    result.count_of(date) == if season.months.has(date.month) { 1 } else { 0 }
+  }
+
+  dates_in_months(season.months)
+}
+
+pub proof fn whole_year_has_every_date() {
+  claim dates_in_season(whole_year).size == 365
+  claim every date: Date { dates_in_season(whole_year).count_of(date) == 1 }
+}
 
 pub Season is FromText {
   misfit = `must be months such as "Oct-Mar" or "Jan, Jun-Aug"`

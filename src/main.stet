@@ -61,7 +61,7 @@ fn run(options: Options) {
   output = if options.days {
     found.daily_table(options.season else whole_year)
   } else {
-    page.draw(plan, found)
+    page.draw(plan, found, options.season)
   }
 
   io.save_or_print(options.out?.path(), add => add(output)) catch e {

@@ -78,6 +78,14 @@ test "the picture totals each month, and names the biggest taker" with scenarios
   })
 }
 
+test "from April to September, London's biggest taker is Brick wall" with scenarios {
+  with_tool(() => {
+    words = words_in(run_command("- --season Apr-Sep", input: london).stdout).join("|")
+    expect words.contains("|4,406:18|Brick wall takes away the most light in the season|")
+    expect words.contains("|Less shade|4|Brick wall|359:26|359:26|359:26|3|West fence|283:41|")
+  })
+}
+
 test "it reads standard input, and saves what it would have printed" with scenarios {
   with_tool(() => {
     expect run_command("- -o result", input: equator) == CommandResult {}

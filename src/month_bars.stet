@@ -1,5 +1,6 @@
 // A bar for each month's average day, beside the month's exact totals.
 import markup
+import ./calendar { whole_year }
 import ./light { Light }
 import ./sky_chart
 import ./survey { Tally }
@@ -37,7 +38,7 @@ pub fn draw(year: Year) -> Html {
   rule = bottom - 1.5 * row_height + 3.0
   parts.push(svg.path("rule", [Pixel { x: left, y: rule }, Pixel { x: right, y: rule }]))
   days = year.months.sum(found => found.days.size)
-  parts.push(draw_row("Year", year.tally(), days, hours, bottom - row_height + 6.0))
+  parts.push(draw_row("Year", year.tally(whole_year), days, hours, bottom - row_height + 6.0))
   "{parts}"
 }
 

@@ -1,11 +1,11 @@
 // Lays out the whole picture.
 import markup
 import unicode
-import ./calendar { dates_in_year }
+import ./calendar { Season, dates_in_season, whole_year }
 import ./garden { Garden }
 import ./labels
 import ./month_bars
-import ./ranking
+import ./ranking { Period }
 import ./sky_chart
 import ./sun { Latitude }
 import ./survey
@@ -17,21 +17,25 @@ const margin = 40.0
 const width = 1660
 const chart_bottom = sky_chart.centre.y + sky_chart.radius + 60.0
 
-pub fn draw(garden: Garden, found: Year) -> Text {
+pub fn draw(garden: Garden, found: Year, season: Season?) -> Text {
   proved require found.is_survey_of(garden)
 
-  // The headline is worded from this garden's true figures for the whole year.
-  claim before ranking.verdict(obstacles, credits, tally) {
+  // The headline is worded from this garden's true figures for the season, or else for the whole
+  // year.
+  claim before ranking.verdict(obstacles, credits, tally, period) {
     identical(obstacles, garden.obstacles)
-      and year.are_earned(credits, garden, dates_in_year())
-      and year.is_counted(tally, garden, dates_in_year())
+      and year.are_earned(credits, garden, dates_in_season(season else whole_year))
+      and year.is_counted(tally, garden, dates_in_season(season else whole_year))
+      and (period is :year) == (season is none)
   }
 
   title = svg.text("title", margin, 48.0, unicode.truncate(garden.name, 50))
   subtitle = svg.text("quiet", margin, 80.0, describe(garden.latitude))
-  credits = found.credits()
+  period: Period = if season is none { :year } else { :season }
+  months = season else whole_year
+  credits = found.credits(months)
   chart: Html = "{sky_chart.draw(garden)}{labels.draw(garden, survey.ranked(credits))}"
-  takers = ranking.draw(garden.obstacles, credits, found.tally())
+  takers = ranking.draw(garden.obstacles, credits, found.tally(months), period)
 
   // The page grows to list every obstacle.
   height = svg.number(max(chart_bottom, ranking.bottom(garden.obstacles.size)) + margin)
@@ -56,7 +60,7 @@ expect describe(0.0).starts_with("Latitude 0°.")
 
 test "a name can't add markup, or make the file invalid" {
   plan = Garden { name: "<b>Tom & Jo\u{1}", latitude: 0.0, obstacles: [] }
-  picture = draw(plan, year.survey_year(plan))
+  picture = draw(plan, year.survey_year(plan), none)
   expect picture.contains("<title>&lt;b&gt;Tom &amp; Jo\u{FFFD}</title>")
   expect not picture.contains("<b>")
 }

@@ -27,54 +27,61 @@ const notes: List<Text> = [
 
 pub fn bottom(obstacle_count: Int) -> F64 { first_row + F64(obstacle_count) * row_height + 26.0 }
 
+// What the figures cover, and the words that say so.
+pub table Period | subject: Str | rate: Str       | ending: Str {
+  year           | "a year"     | "a year"        | ""
+  season         | "the season" | "in the season" | " in the season"
+}
+
 data Verdict { headline: Text, detail: Text }
 
-fn verdict(obstacles: [Obstacle], credits: [Credit], tally: Tally) -> Verdict {
+fn verdict(obstacles: [Obstacle], credits: [Credit], tally: Tally, period: Period) -> Verdict {
   require obstacles.size == credits.size
 
   spec biggest = range_list(0, credits.size).filter(index => takes_most(credits, index))
 
   // The headline names the obstacle that takes the most, and gives that one's credit.
   claim if biggest is [only] {
-    result.headline == "{unicode.truncate(obstacles[only].name, 32)} takes away the most light"
+    result.headline
+        == "{unicode.truncate(obstacles[only].name, 32)} takes away the most light{period.ending}"
       and result.detail
-        == "Without it, a year would have {duration(credits[only].more_sun)} more sun, and {duration(credits[only].less_shade)} less full shade."
+        == "Without it, {period.subject} would have {duration(credits[only].more_sun)} more sun, and {duration(credits[only].less_shade)} less full shade."
   }
 
   // A tie is called a tie. Two are named, and of more, the first.
   claim if biggest is [one, other] {
     result.headline
-      == "{unicode.truncate(obstacles[one].name, 16)} and {unicode.truncate(obstacles[other].name, 16)} tie for taking the most light"
+      == "{unicode.truncate(obstacles[one].name, 16)} and {unicode.truncate(obstacles[other].name, 16)} tie for taking the most light{period.ending}"
   }
 
   claim if biggest.size > 2 {
     result.headline
-      == "{unicode.truncate(obstacles[biggest[0]].name, 16)} and {biggest.size - 1} others tie for taking the most light"
+      == "{unicode.truncate(obstacles[biggest[0]].name, 16)} and {biggest.size - 1} others tie for taking the most light{period.ending}"
   }
 
   // A tie's figure is the light that one of them takes, rounded down.
   claim if biggest.size > 1 {
     result.detail
-      == "Removing any one of them would restore {duration(worth(credits[biggest[0]]) / 2)} of light a year."
+      == "Removing any one of them would restore {duration(worth(credits[biggest[0]]) / 2)} of light {period.rate}."
   }
 
   // None is named if no removal would restore anything.
   claim if biggest.is_empty() {
     result.headline
       == if tally.dappled + tally.shaded == 0 {
-        "Nothing takes any light away"
+        "Nothing takes any light away{period.ending}"
       } else {
-        "No single obstacle is to blame"
+        "No single obstacle is to blame{period.ending}"
       }
   }
 
   takers = survey.biggest_takers(credits)
-  first = takers.first() else return verdict_without_taker(tally)
+  first = takers.first() else return verdict_without_taker(tally, period)
   credit = credits[first]
   if takers.size == 1 {
     return Verdict {
-      headline: "{unicode.truncate(obstacles[first].name, 32)} takes away the most light",
-      detail: "Without it, a year would have {duration(credit.more_sun)} more sun, and {duration(credit.less_shade)} less full shade.",
+      headline: "{unicode.truncate(obstacles[first].name, 32)} takes away the most light{period.ending}",
+      detail: "Without it, {period.subject} would have {duration(credit.more_sun)} more sun, and {duration(credit.less_shade)} less full shade.",
     }
   }
 
@@ -86,20 +93,25 @@ fn verdict(obstacles: [Obstacle], credits: [Credit], tally: Tally) -> Verdict {
   }
 
   Verdict {
-    headline: "{name} and {others} tie for taking the most light",
-    detail: "Removing any one of them would restore {duration(light_minutes(credit))} of light a year.",
+    headline: "{name} and {others} tie for taking the most light{period.ending}",
+    detail: "Removing any one of them would restore {duration(light_minutes(credit))} of light {period.rate}.",
   }
 }
 
-fn verdict_without_taker(tally: Tally) -> Verdict {
-  if tally.sunny == tally.total() {
+fn verdict_without_taker(tally: Tally, period: Period) -> Verdict {
+  if tally.total() == 0 {
     Verdict {
-      headline: "Nothing takes any light away",
-      detail: "The spot is sunny whenever the sun is up.",
+      headline: "Nothing takes any light away{period.ending}",
+      detail: "The sun never rises{period.ending}.",
+    }
+  } else if tally.sunny == tally.total() {
+    Verdict {
+      headline: "Nothing takes any light away{period.ending}",
+      detail: "The spot is sunny whenever the sun is up{period.ending}.",
     }
   } else {
     Verdict {
-      headline: "No single obstacle is to blame",
+      headline: "No single obstacle is to blame{period.ending}",
       detail: "Whichever one is removed, others still take the same light.",
     }
   }
@@ -114,14 +126,14 @@ fn light_minutes(credit: Credit) -> Int {
 
 fn duration(minutes: Int) -> Text { "{(minutes / 60).with_commas()} h {minutes % 60} min" }
 
-pub fn draw(obstacles: [Obstacle], credits: [Credit], tally: Tally) -> Html {
-  Verdict { headline, detail } = verdict(obstacles, credits, tally)
+pub fn draw(obstacles: [Obstacle], credits: [Credit], tally: Tally, period: Period) -> Html {
+  Verdict { headline, detail } = verdict(obstacles, credits, tally, period)
   var parts: List<Html> = [
     svg.fitted_text("heading", left, top, headline, size: 18.0, room: right - left),
     svg.text("", left, top + 26.0, detail),
   ]
   most = credits.map(credit => credit.half_minutes()).max() else return "{parts}"
-  parts.push(draw_column_titles())
+  parts.push(draw_column_titles(period))
 
   var y = first_row
   for index in survey.ranked(credits) {
@@ -137,12 +149,17 @@ pub fn draw(obstacles: [Obstacle], credits: [Credit], tally: Tally) -> Html {
   "{parts}"
 }
 
-fn draw_column_titles() -> Html {
+fn draw_column_titles(period: Period) -> Html {
   y = first_row - 26.0
   var parts: List<Html> = [
     svg.text("quiet", left, y, "Obstacle"),
     svg.text("quiet", leaves_left, y - 17.0, "In leaf"),
-    svg.text("quiet end", right, y - 17.0, "What a year would gain if it alone were removed"),
+    svg.text(
+      "quiet end",
+      right,
+      y - 17.0,
+      "What {period.subject} would gain if it alone were removed",
+    ),
   ]
   for index, month in Month.all {
     x = leaves_left + leaf_width * F64(index) + 4.0

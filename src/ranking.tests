@@ -13,11 +13,11 @@ fn walls(count: Size) -> List<Obstacle> {
 }
 
 fn headline(credits: [Credit], tally: Tally = sunless) -> Text {
-  verdict(walls(credits.size), credits, tally).headline
+  verdict(walls(credits.size), credits, tally, :year).headline
 }
 
 test "the biggest taker is named, with what removing it would restore" {
-  expect verdict(walls(2), [small, large], sunless) == Verdict {
+  expect verdict(walls(2), [small, large], sunless, :year) == Verdict {
     headline: "Wall 2 takes away the most light",
     detail: "Without it, a year would have 2 h 5 min more sun, and 1 h 10 min less full shade.",
   }
@@ -36,6 +36,27 @@ test "no obstacle is named if removing it would restore nothing" {
 }
 
 test "the list starts with the biggest taker, and keeps each obstacle's number" {
-  words = words_in(draw(walls(2), [small, large], sunless).text()).join("|")
+  words = words_in(draw(walls(2), [small, large], sunless, :year).text()).join("|")
   expect words.contains("|2|Wall 2|1:37|2:05|1:10|1|Wall 1|0:30|1:01|0:00|")
+}
+
+test "a season's wording never speaks of a year" {
+  (credits, tally) = each<(List<Credit>, Tally)>(
+    ([small, large], sunless),
+    ([large, large], sunless),
+    ([Credit {}, Credit {}], sunless),
+    ([Credit {}, Credit {}], Tally { sunny: 5 }),
+  )
+
+  words = words_in(draw(walls(2), credits, tally, :season).text())
+  expect words[0].ends_with(" in the season")
+  expect words.has("What the season would gain if it alone were removed")
+  expect not words.any(line => line.contains("year"))
+}
+
+test "a season of polar night isn't called sunny" {
+  expect verdict(walls(1), [Credit {}], Tally {}, :season) == Verdict {
+    headline: "Nothing takes any light away in the season",
+    detail: "The sun never rises in the season.",
+  }
 }

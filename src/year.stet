@@ -1,5 +1,5 @@
 // Surveys a garden on every day of the year.
-import ./calendar { Date, Month, Season, dates_in, dates_in_months, dates_in_year }
+import ./calendar { Date, Month, Season, dates_in, dates_in_months, dates_in_season }
 import ./garden { Garden }
 import ./light { Light, Obstacle }
 import ./sun { Latitude, suns_on }
@@ -123,36 +123,40 @@ pub fn MonthSurvey.tally(self) -> Tally {
   }
 }
 
-pub fn Year.tally(self) -> Tally {
+pub fn Year.tally(self, season: Season) -> Tally {
   claim every garden: Garden {
-    if @is_survey_of(garden) { is_counted(result, garden, dates_in_year()) }
+    if @is_survey_of(garden) { is_counted(result, garden, dates_in_season(season)) }
   }
 
   var total = Tally {}
-  for at, month in @months {
+  for at, month in season.months {
     invariant every garden: Garden {
-      if @is_survey_of(garden) { is_counted(total, garden, dates_in_months(at)) }
+      if @is_survey_of(garden) {
+        is_counted(total, garden, dates_in_months(season.months[..at]))
+      }
     }
 
-    total = total.plus(month.tally())
+    total = total.plus(@months[Int(month)].tally())
   }
 
   total
 }
 
-// Each obstacle's credit for the whole year.
-pub fn Year.credits(self) -> List<Credit> {
+// Each obstacle's credit for a whole season.
+pub fn Year.credits(self, season: Season) -> List<Credit> {
   claim every garden: Garden {
-    if @is_survey_of(garden) { are_earned(result, garden, dates_in_year()) }
+    if @is_survey_of(garden) { are_earned(result, garden, dates_in_season(season)) }
   }
 
-  var totals = copy @months[0].credits
-  for at, month in @months[1..] {
+  var totals = List.filled(@months[0].credits.size, Credit {})
+  for at, month in season.months {
     invariant every garden: Garden {
-      if @is_survey_of(garden) { are_earned(totals, garden, dates_in_months(at + 1)) }
+      if @is_survey_of(garden) {
+        are_earned(totals, garden, dates_in_months(season.months[..at]))
+      }
     }
 
-    add_credits(edit totals, month.credits)
+    add_credits(edit totals, @months[Int(month)].credits)
   }
 
   totals

@@ -74,3 +74,11 @@ GARDENS = [
     ),
     site("The North Pole", 90, wall("Windbreak", (-4, 1), (2, 5), 1.2), tree("Mast", (5, -5), 4, 3, "Nov-May")),
 ]
+
+# Each is written as the picture shows it, with the numbers of its months.
+SEASONS = {
+    "Apr-Sep": [4, 5, 6, 7, 8, 9],
+    "Nov-Jan": [11, 12, 1],
+    "Oct, Feb-Mar, Jun": [10, 2, 3, 6],
+    "Jan-Dec": list(range(1, 13)),
+}

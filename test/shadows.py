@@ -7,7 +7,7 @@ from collections import Counter
 from math import asin, cos, radians, sin
 
 import model
-from gardens import GARDENS, run
+from gardens import GARDENS, SEASONS, run
 from model import DATES, MONTHS, light
 
 LIGHTS = ["sunny", "dappled", "shaded"]
@@ -46,33 +46,37 @@ def check_months(words, days):
     assert found == expected, (found, expected)
 
 
-def verdict(credits, lost):
+def verdict(credits, daylight, lost, is_season):
+    when, period = (" in the season", "the season") if is_season else ("", "a year")
     most = max(restored for restored, _, _ in credits.values())
+    if daylight == 0:
+        return [f"Nothing takes any light away{when}", f"The sun never rises{when}."]
     if most == 0 and lost == 0:
-        return ["Nothing takes any light away", "The spot is sunny whenever the sun is up."]
+        return [f"Nothing takes any light away{when}", f"The spot is sunny whenever the sun is up{when}."]
     if most == 0:
-        return ["No single obstacle is to blame", "Whichever one is removed, others still take the same light."]
+        return [f"No single obstacle is to blame{when}", "Whichever one is removed, others still take the same light."]
     first, *others = (name for name in credits if credits[name][0] == most)
     if not others:
         sun, shade = map(duration, credits[first][1:])
         return [
-            f"{first} takes away the most light",
-            f"Without it, a year would have {sun} more sun, and {shade} less full shade.",
+            f"{first} takes away the most light{when}",
+            f"Without it, {period} would have {sun} more sun, and {shade} less full shade.",
         ]
     return [
-        f"{first} and {others[0] if len(others) == 1 else f'{len(others)} others'} tie for taking the most light",
-        f"Removing any one of them would restore {duration(int(most))} of light a year.",
+        f"{first} and {others[0] if len(others) == 1 else f'{len(others)} others'} tie for taking the most light{when}",
+        f"Removing any one of them would restore {duration(int(most))} of light{when or ' a year'}.",
     ]
 
 
-def check_ranking(words, names, year):
-    sunny, dappled, shaded = tally(year)
+def check_ranking(words, names, days, is_season):
+    minutes = sum(days.values(), Counter())
+    sunny, dappled, shaded = tally(minutes)
     credits = {}
     for name in names:
-        after = tally(year, without=name)
+        after = tally(minutes, without=name)
         credits[name] = (after[0] - sunny + (after[1] - dappled) / 2, after[0] - sunny, shaded - after[2])
     found = words[words.index("Year") + 6 :][:2]
-    assert found == verdict(credits, dappled + shaded), (found, credits)
+    assert found == verdict(credits, minutes.total(), dappled + shaded, is_season), (found, credits)
 
     expected = []
     for name in sorted(names, key=lambda name: -credits[name][0]):
@@ -92,20 +96,35 @@ def apparent_declination(date):
     return asin(sin(radians(tilt)) * sin(radians(longitude)))
 
 
-# Returns the garden's headline.
+def words_in(picture):
+    return [text.text for text in xml.fromstring(picture).findall(".//{*}text")]
+
+
+def arcs_in(picture):
+    return [xml.tostring(arc) for arc in xml.fromstring(picture).findall("{*}g[@class='arc']")]
+
+
+# Returns the garden's headlines, each with the line below it.
 def check(garden):
-    days = {
+    year = {
         date: Counter(model.shadows(garden, date.month, sun) for sun in model.suns(garden["latitude"], date))
         for date in DATES
     }
-    words = [text.text for text in xml.fromstring(run(garden)).findall(".//{*}text")]
-    try:
-        check_days(run(garden, "--days"), days)
-        check_months(words, days)
-        check_ranking(words, [obstacle["name"] for obstacle in garden["obstacles"]], sum(days.values(), Counter()))
-    except AssertionError as error:
-        raise AssertionError(garden["name"]) from error
-    return words[words.index("Year") + 6]
+    names, headlines = [obstacle["name"] for obstacle in garden["obstacles"]], []
+    for season, months in [(None, range(1, 13)), *SEASONS.items()]:
+        options = ["--season", season] if season else []
+        days = {date: year[date] for month in months for date in DATES if date.month == month}
+        picture = run(garden, *options)
+        words = words_in(picture)
+        try:
+            check_days(run(garden, "--days", *options), days)
+            check_months(words, year)
+            check_ranking(words, names, days, season is not None)
+            assert arcs_in(picture) == arcs_in(run(garden))
+        except AssertionError as error:
+            raise AssertionError(garden["name"], season) from error
+        headlines.append(words[words.index("Year") + 6 :][:2])
+    return headlines
 
 
 if __name__ == "__main__":
@@ -113,8 +132,9 @@ if __name__ == "__main__":
         assert abs(model.declination(date) - apparent_declination(date)) < radians(0.005), date
 
     with multiprocessing.Pool() as pool:
-        headlines = pool.map(check, GARDENS, chunksize=1)
+        verdicts = sum(pool.map(check, GARDENS, chunksize=1), [])
 
-    # The gardens have to reach every kind of headline.
+    # The gardens have to reach every kind of headline, for a year and for a season.
     for kind in ["takes away the most", "wall tie", "others tie", "No single", "Nothing takes"]:
-        assert any(kind in headline for headline in headlines), (kind, headlines)
+        assert {"season" in headline for headline, _ in verdicts if kind in headline} == {False, True}, kind
+    assert any("never rises" in detail for _, detail in verdicts)

@@ -32,7 +32,7 @@ pub fn position(latitude: Latitude, declination: F64, hour: F64) -> Vector {
 }
 
 // Where the sun is in the middle of each minute of the day and night.
-spec fn suns_around_clock(latitude: Latitude, date: Date) -> [Vector] {
+pub spec fn suns_around_clock(latitude: Latitude, date: Date) -> [Vector] {
   range_list(0, 24 * 60)
     .map(minute => position(latitude, declination(date), (F64(minute) + 0.5) / 60.0))
 }
@@ -42,9 +42,9 @@ pub spec fn suns_on(latitude: Latitude, date: Date) -> [Vector] {
   suns_around_clock(latitude, date).filter(sun => sun.up > 0.0)
 }
 
-// The sun's position in the middle of each minute of daylight, in order of time.
-pub fn daylight(latitude: Latitude, date: Date) -> List<Vector> {
-  claim identical(result, suns_on(latitude, date))
+// The sun's position in the middle of each minute, from midnight to midnight.
+pub fn around_clock(latitude: Latitude, date: Date) -> List<Vector> {
+  claim identical(result, suns_around_clock(latitude, date))
 
   today = declination(date)
   all_day = List.filled_by(minutes_in_day, minute => {
@@ -58,6 +58,12 @@ pub fn daylight(latitude: Latitude, date: Date) -> List<Vector> {
     )
   }
 
-  prove identical(all_day, suns_around_clock(latitude, date))
-  all_day.filter(sun => sun.up > 0.0)
+  all_day
+}
+
+// The sun's position in the middle of each minute of daylight, in order of time.
+pub fn daylight(latitude: Latitude, date: Date) -> List<Vector> {
+  claim identical(result, suns_on(latitude, date))
+
+  around_clock(latitude, date).filter(sun => sun.up > 0.0)
 }

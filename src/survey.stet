@@ -8,6 +8,9 @@ pub data Tally { sunny: Int = 0, dappled: Int = 0, shaded: Int = 0 }
 
 pub fn Tally.total(self) -> Int { @sunny + @dappled + @shaded }
 
+// The light that arrives, in half minutes, as dappled light is worth half of full sun.
+pub fn Tally.half_minutes(self) -> Int { 2 * @sunny + @dappled }
+
 pub fn Tally.plus(self, other: Tally) -> Tally {
   Tally {
     sunny: @sunny + other.sunny,

@@ -78,9 +78,12 @@ test "the picture totals each month, and names the biggest taker" with scenarios
   })
 }
 
-test "from April to September, London's biggest taker is Brick wall" with scenarios {
+test "from April to September, London has full sun, and Brick wall takes the most" with scenarios {
   with_tool(() => {
     words = words_in(run_command("- --season Apr-Sep", input: london).stdout).join("|")
+    expect words.contains(
+      "|Season: Apr-Sep|Growing light, with the sun at least 10° high: full sun, 7:30 a day, 3:26 after noon|"
+    )
     expect words.contains("|4,406:18|Brick wall takes away the most light in the season|")
     expect words.contains("|Less shade|4|Brick wall|359:26|359:26|359:26|3|West fence|283:41|")
   })

@@ -3,8 +3,9 @@ import markup
 import unicode
 import ./calendar { Season, dates_in_season, whole_year }
 import ./garden { Garden }
+import ./growing
 import ./labels
-import ./month_bars
+import ./month_bars { left, right }
 import ./ranking { Period }
 import ./sky_chart
 import ./sun { Latitude }
@@ -31,6 +32,7 @@ pub fn draw(garden: Garden, found: Year, season: Season?) -> Text {
 
   title = svg.text("title", margin, 48.0, unicode.truncate(garden.name, 50))
   subtitle = svg.text("quiet", margin, 80.0, describe(garden.latitude))
+  rating: Html = if season is some(chosen) { draw_season(garden, chosen) } else { "" }
   period: Period = if season is none { :year } else { :season }
   months = season else whole_year
   credits = found.credits(months)
@@ -43,11 +45,24 @@ pub fn draw(garden: Garden, found: Year, season: Season?) -> Text {
     <svg xmlns='http://www.w3.org/2000/svg' width='{width}' height='{height}' viewBox='0 0 {width} {height}'>
     <title>{garden.name}</title>
     {style}<rect class='paper' width='100%' height='100%'/>
-    {title}{subtitle}{chart}{month_bars.draw(found)}{takers}</svg>
+    {title}{subtitle}{rating}{chart}{month_bars.draw(found)}{takers}</svg>
 
     """
 
   page.xml()
+}
+
+// This goes above the monthly bars, and below a title that may be as wide as the page.
+fn draw_season(garden: Garden, season: Season) -> Html {
+  claim before growing.Rating.describe(rating) {
+    rating.is_for(garden.latitude, garden.obstacles, dates_in_season(season))
+  }
+
+  rating = growing.rate_season(garden, season).whole.as_is.describe()
+  heading =
+    svg.fitted_text("heading", left, 76.0, "Season: {season}", size: 18.0, room: right - left)
+  detail = "Growing light, with the sun at least {growing.lowest_altitude}° high: {rating}"
+  "{heading}{svg.text("", left, 100.0, detail)}"
 }
 
 fn describe(latitude: Latitude) -> Text {

@@ -1,7 +1,7 @@
 #!/usr/bin/env python3
 # Checks that the bars in the finished SVG show the figures that are printed in their rows, and that
 # each figure is under its own heading. shadows.py checks the figures themselves.
-import calendar
+import calendar, itertools
 
 import model
 from gardens import GARDENS, run
@@ -91,10 +91,10 @@ def check_ranking(picture, garden):
     assert not obstacles and heights == sorted(set(heights))
 
 
-for garden in GARDENS:
-    picture = Picture(run(garden))
+for garden, options in itertools.product(GARDENS, [[], ["--season", "Nov-Jan"]]):
+    picture = Picture(run(garden, *options))
     try:
         check_months(picture)
         check_ranking(picture, garden)
     except AssertionError as error:
-        raise AssertionError(garden["name"]) from error
+        raise AssertionError(garden["name"], options) from error

@@ -5,6 +5,7 @@ import itertools, multiprocessing
 
 from gardens import GARDENS, run, site, tree
 from lettering import CHARACTERS, box
+from model import MONTHS
 from picture import Picture, children, place
 
 
@@ -18,8 +19,8 @@ def corners(bar):
 
 
 # Returns what doesn't fit.
-def misfits(garden):
-    picture = Picture(run(garden))
+def misfits(garden, options):
+    picture = Picture(run(garden, *options))
     groups = [picture.root] + [group for group in picture.find("g") if group.get("class") is None]
     texts = [(text, box(picture, text)) for group in groups for text in children(group, "text")]
     width, height = float(picture.root.get("width")), float(picture.root.get("height"))
@@ -44,6 +45,10 @@ def named(name):
 if __name__ == "__main__":
     names = ["WESTERN HEMLOCK GROUP", "COMMON HAWTHORN, MEADOW WALK (NORTH WEST)"]
     names += [character * 60 for character in CHARACTERS if character != " "]
+    gardens = GARDENS + [garden for name in names for garden in named(name)]
+
+    # No season takes more room than one whose months can't be written as ranges.
+    longest = ["--season", ", ".join(reversed(MONTHS))]
     with multiprocessing.Pool() as pool:
-        found = sum(pool.map(misfits, GARDENS + [garden for name in names for garden in named(name)]), [])
+        found = sum(pool.starmap(misfits, itertools.product(gardens, [[], longest])), [])
     assert not found, (len(found), found[:5])

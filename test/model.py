@@ -1,6 +1,8 @@
 # A slow model of the light at a spot, which works the other way around from the program. It casts
 # each obstacle's shadow on the ground, and sees whether that covers the spot.
 import datetime
+from collections import Counter
+from fractions import Fraction
 from math import asin, atan2, cos, hypot, pi, radians, sin, tan
 
 MONTHS = "Jan Feb Mar Apr May Jun Jul Aug Sep Oct Nov Dec".split()
@@ -22,11 +24,15 @@ def sun_at(latitude, d, hour):
     return altitude, pi + atan2(sin(h), cos(h) * sin(p) - tan(d) * cos(p))
 
 
-# The sun in the middle of each minute of daylight.
-def suns(latitude, date):
+# The sun in the middle of each minute of daylight, by the minutes since midnight.
+def suns_by_minute(latitude, date):
     d = declination(date)
     all_day = (sun_at(latitude, d, (minute + 0.5) / 60) for minute in range(1440))
-    return [(altitude, bearing) for altitude, bearing in all_day if altitude > 0]
+    return {minute: (altitude, bearing) for minute, (altitude, bearing) in enumerate(all_day) if altitude > 0}
+
+
+def suns(latitude, date):
+    return list(suns_by_minute(latitude, date).values())
 
 
 def in_polygon(corners, x, y):
@@ -78,3 +84,31 @@ def light(shadows):
     if not shadows:
         return "sunny"
     return "dappled" if all(bare for _, bare in shadows) else "shaded"
+
+
+# Counts a day's minutes of high sun, by whether they're after noon and by the shadows on the spot.
+def high_minutes(garden, date):
+    return Counter(
+        (minute >= 12 * 60, shadows(garden, date.month, sun))
+        for minute, sun in suns_by_minute(garden["latitude"], date).items()
+        if sun[0] >= radians(10)
+    )
+
+
+# The average minutes of growing light, all day and after noon. `days` has each day's high_minutes.
+def growing_light(days, without=None):
+    all_day = after_noon = Fraction(0)
+    for (is_after_noon, cast), count in sum(days, Counter()).items():
+        kind = light([shadow for shadow in cast if shadow[0] != without])
+        minutes = count * {"sunny": 1, "dappled": Fraction(1, 2), "shaded": 0}[kind]
+        all_day += minutes
+        after_noon += minutes if is_after_noon else 0
+    return all_day / len(days), after_noon / len(days)
+
+
+def rating(days, without=None):
+    all_day, after_noon = growing_light(days, without)
+    hours = all_day / 60
+    kind = "full sun" if hours >= 6 else "part sun" if hours >= 4 else "part shade" if hours >= 2 else "low light"
+    clock = lambda minutes: f"{minutes // 60}:{int(minutes) % 60:02}"
+    return f"{kind}, {clock(all_day)} a day, {clock(after_noon)} after noon"

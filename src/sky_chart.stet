@@ -2,8 +2,9 @@
 import markup
 import ./calendar { Date, Month }
 import ./garden { Garden }
-import ./light { Kind, Light, Obstacle, judge_minute }
+import ./light { Kind, Light, Obstacle }
 import ./projection { Mark }
+import ./spells
 import ./sun { Latitude }
 import ./svg { Pixel }
 import ./vector { Vector, direction }
@@ -94,24 +95,10 @@ fn thinned(curve: [Vector], step: Int) -> List<Pixel> {
 // their leaves differ. Those for the 15th are all apart, and two are within a week of a solstice.
 pub fn charted_day(month: Month) -> Date { Date { month, day: 15 } }
 
-// A run of minutes in the same light.
-data Spell { light: Light, first: Int, size: Int }
-
-fn spells(obstacles: [Obstacle], month: Month, suns: [Vector]) -> List<Spell> {
-  lights = suns.map(position => judge_minute(obstacles, month, position).light)
-  var found = List<Spell>(), first = 0
-  for run in lights.chunks_by(light => light) {
-    found.push(Spell { light: run[0], first, size: run.size })
-    first += run.size
-  }
-
-  found
-}
-
 fn draw_arc(garden: Garden, month: Month) -> Html {
   date = charted_day(month)
   suns = sun.daylight(garden.latitude, date)
-  strokes = spells(garden.obstacles, month, suns).map(spell => {
+  strokes = spells.find(garden.obstacles, month, suns).map(spell => {
     // Each spell is drawn up to the start of the next, to leave no gap.
     draw_stroke(spell.light, thinned(suns[spell.first..].first_items(spell.size + 1), 5))
   })

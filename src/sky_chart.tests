@@ -1,4 +1,5 @@
 import ./shapes { Panel, Point }
+import ./spells { Spell }
 
 fn east_screen(kind: Kind) -> Obstacle {
   from = Point { east: 1.0, north: -1e6 }
@@ -10,7 +11,7 @@ fn count(picture: Html, class: Str) -> Int { picture.text().count("class='{class
 
 test "an arc is split where its light changes" {
   suns = sun.daylight(0.0, charted_day(:mar))
-  expect spells([east_screen(:wall)], :mar, suns) == [
+  expect spells.find([east_screen(:wall)], :mar, suns) == [
     Spell { light: :shaded, first: 0, size: 360 },
     Spell { light: :sunny, first: 360, size: 360 },
   ]

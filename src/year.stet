@@ -23,7 +23,7 @@ pub data MonthSurvey { month: Month, days: List<Day>, credits: List<Credit> }
 pub data Year { months: List<MonthSurvey> }
 
 // A day's minutes in one kind of light. Each date is judged with its own month's leaves.
-spec fn minutes_on(light: Light, latitude: Latitude, obstacles: [Obstacle], date: Date) -> Int {
+pub spec fn minutes_on(light: Light, latitude: Latitude, obstacles: [Obstacle], date: Date) -> Int {
   minutes_of(light, obstacles, date.month, suns_on(latitude, date))
 }
 

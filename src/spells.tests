@@ -1,0 +1,31 @@
+import ./shapes { Panel, Point }
+
+const london: [u8] = embed "../examples/london.json"
+const midsummer = Date { month: :jun, day: 21 }
+
+test "spells are timed from midnight, and leave out the night" {
+  expect on_date(Garden { name: "", latitude: 0.0, obstacles: [] }, midsummer)
+    == [Spell { light: :sunny, first: 360, size: 720 }]
+  expect on_date(Garden { name: "", latitude: -80.0, obstacles: [] }, midsummer) == []
+}
+
+test "the midnight sun's spells don't join over midnight" {
+  from = Point { east: -1.0, north: -1.0 }
+  panel = Panel { from, to: Point { ..from, east: 1.0 }, height: 9.0 }
+  wall = Obstacle { name: "South wall", kind: :wall, shape: :panels([panel]) }
+  expect on_date(Garden { name: "", latitude: 90.0, obstacles: [wall] }, midsummer) == [
+    Spell { light: :sunny, first: 0, size: 540 },
+    Spell { light: :shaded, first: 540, size: 360 },
+    Spell { light: :sunny, first: 900, size: 540 },
+  ]
+}
+
+test "each day's spells add up to its minutes in the year's survey" {
+  plan = Garden { ..garden.read(london), latitude: each(51.5, -20.0, 69.6, -90.0) }
+  for day in year.survey_year(plan).months.flat_map(month => month.days) {
+    found = on_date(plan, day.date)
+    totals =
+      Light.all.map(light => found.filter(spell => spell.light == light).sum(spell => spell.size))
+    expect totals == [day.tally.sunny, day.tally.dappled, day.tally.shaded]
+  }
+}

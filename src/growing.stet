@@ -100,6 +100,23 @@ pub spec fn Ratings.are_for(self, garden: Garden, dates: [Date]) -> Bool {
     }
 }
 
+// The positions of all the obstacles, starting with those whose removal leaves the most light.
+pub fn Ratings.ranked(self) -> List<Int> {
+  // Each obstacle is listed once.
+  claim is_permutation(result, range_list(0, @without.size))
+  claim every index in result { 0 <= index < @without.size }
+
+  // The order is by the exact amount, and those that tie keep the garden's order.
+  claim every later in 0..result.size {
+    every earlier in 0..later {
+      lead = @without[result[earlier]].all_day - @without[result[later]].all_day
+      lead > 0 or (lead == 0 and result[earlier] < result[later])
+    }
+  }
+
+  List.filled_by(@without.size, index => index).sorted_by(index => -@without[index].all_day)
+}
+
 fn Ratings.of_no_days(garden: Garden) -> Ratings {
   Ratings { as_is: Rating {}, without: List.filled(garden.obstacles.size, Rating {}) }
 }

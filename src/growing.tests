@@ -46,3 +46,8 @@ test "the rating without an obstacle is the one that the garden gets once it's r
     expect promised == rate_season(cleared, season).whole.as_is
   }
 }
+
+test "obstacles are ranked by less than a rating shows, and a tie keeps the garden's order" {
+  without = [600, 601, 0, 600].map(all_day => Rating { days: 30, all_day })
+  expect Ratings { as_is: Rating { days: 30 }, without }.ranked() == [1, 0, 3, 2]
+}

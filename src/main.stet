@@ -6,6 +6,7 @@ import system
 import ./calendar { Season, whole_year }
 import ./garden { BadObstacle, Garden }
 import ./page
+import ./report
 import ./year
 
 // Draws the sun's paths over one spot in a garden, as SVG.
@@ -14,7 +15,8 @@ data Options {
   out: cli.File?,          // where to save the result, instead of printing it
   days: Bool,              // list each day's minutes as CSV, instead of drawing
   season: Season?,         // the months that matter, such as Apr-Sep or "Jan, Jun-Aug"
-}
+  report: Bool,            // rate the light for growing as text, instead of drawing
+} where not (report and days), "--report can't be used with --days"
 
 Options is cli.Cli {
   garden as "GARDEN", out as "-o --out", season as "--season MONTHS"
@@ -57,11 +59,12 @@ fn run(options: Options) {
     fail Failure.write_failed("--out is the garden file itself, or a copy of it")
   }
 
-  found = year.survey_year(plan)
-  output = if options.days {
-    found.daily_table(options.season else whole_year)
+  output = if options.report {
+    report.write(plan, options.season else whole_year)
+  } else if options.days {
+    year.survey_year(plan).daily_table(options.season else whole_year)
   } else {
-    page.draw(plan, found, options.season)
+    page.draw(plan, year.survey_year(plan), options.season)
   }
 
   io.save_or_print(options.out?.path(), add => add(output)) catch e {
@@ -69,7 +72,7 @@ fn run(options: Options) {
   }
 }
 
-fn report(exit_code: u8, message: Str) -> u8 {
+fn complain(exit_code: u8, message: Str) -> u8 {
   io.report(exit_code, "sunpaths: {system.unquoted_line(message)}")
 }
 
@@ -77,9 +80,9 @@ fn main() -> u8 {
   options = cli.read<Options>("sunpaths") catch e { return cli.report(e) }
   run(options) catch failure {
     return match failure {
-      :bad_garden(message) => report(1, message)
-      :read_failed(message) => report(2, message)
-      :write_failed(message) => report(3, message)
+      :bad_garden(message) => complain(1, message)
+      :read_failed(message) => complain(2, message)
+      :write_failed(message) => complain(3, message)
     }
   }
 

@@ -15,7 +15,7 @@ for way in \
   'cat garden.json | "$PROGRAM" /dev/stdin "$@"'
 do
   for out in garden.json "$PWD/garden.json" soft.json hard.json; do
-    for format in "" --days; do
+    for format in "" --days --report; do
       rm -f ./*.json
       cat "$london" > garden.json
       ln -s garden.json soft.json

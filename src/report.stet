@@ -1,0 +1,80 @@
+// Says in plain text how a spot is rated for a season, and what removing each obstacle would do.
+import ./calendar { Month, Season, dates_in, dates_in_season }
+import ./garden { Garden }
+import ./growing { Rating }
+import ./light { Light }
+import ./sky_chart
+import ./spells
+
+pub fn write(garden: Garden, season: Season) -> Text {
+  // Each line is worded from the true rating of what it names.
+  claim before season_line(rating) {
+    rating.is_for(garden.latitude, garden.obstacles, dates_in_season(season))
+  }
+
+  claim before month_line(month, rating) {
+    rating.is_for(garden.latitude, garden.obstacles, dates_in(month))
+  }
+
+  claim before obstacle_line(name, number, rating) {
+    1 <= number <= garden.obstacles.size
+      and name == garden.obstacles[number - 1].name
+      and rating.is_for(
+        garden.latitude,
+        garden.obstacles.without(number - 1),
+        dates_in_season(season),
+      )
+  }
+
+  found = growing.rate_season(garden, season)
+  var text = "{on_one_line(garden.name)}\n{season_line(found.whole.as_is)}"
+  for at, month in season.months {
+    text.add(month_line(month, found.months[at]))
+    text.add(spell_lines(garden, month))
+  }
+
+  for index in found.whole.ranked() {
+    text.add(obstacle_line(garden.obstacles[index].name, index + 1, found.whole.without[index]))
+  }
+
+  text
+}
+
+fn season_line(rating: Rating) -> Text { "Season: {rating.describe()}\n" }
+
+fn month_line(month: Month, rating: Rating) -> Text {
+  "{month.short_title()}: {rating.describe()}\n"
+}
+
+fn obstacle_line(name: Str, number: Int, rating: Rating) -> Text {
+  "Without {on_one_line(name)} ({number}): {rating.describe()}\n"
+}
+
+fn spell_lines(garden: Garden, month: Month) -> Text {
+  found = spells.on_date(garden, sky_chart.charted_day(month))
+  var lines = ""
+  for light in [Light.sunny, Light.dappled] {
+    times = found
+      .filter(spell => spell.light == light)
+      .map(spell => "{clock(spell.first)}-{clock(spell.end())}")
+    if not times.is_empty() { lines.add("  {light.name} {times.join(" ")}\n") }
+  }
+
+  lines
+}
+
+fn clock(minute: Int) -> Text { "{(minute / 60).zero_pad(2)}:{(minute % 60).zero_pad(2)}" }
+
+expect [0, 545, 1440].map(clock) == ["00:00", "09:05", "24:00"]
+
+fn on_one_line(name: Str) -> Text {
+  var line = ""
+  for character in name.chars {
+    line.push_char(if "{character}".has_controls() { ' ' } else { character })
+  }
+
+  line
+}
+
+expect on_one_line("a\r\n\tb\u{0}\u{1B}[0m\u{7F}\u{85}\u{9F}") == "a   b  [0m   "
+expect on_one_line(" Дуб\u{A0}<&> 🌳\u{200F}") == " Дуб\u{A0}<&> 🌳\u{200F}"

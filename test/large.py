@@ -28,3 +28,9 @@ assert all(f"Plot {number}" in words for number in range(count))
 for text in page.findall(".//{*}text"):
     assert 0 < float(text.get("x")) < float(page.get("width")), text.text
     assert 0 < float(text.get("y")) < float(page.get("height")), text.text
+
+# The report has every obstacle too. One month keeps this quick.
+command = [os.environ["PROGRAM"], "estate.json", "--report", "--season", "Jun"]
+lines = subprocess.check_output(command, encoding="utf-8").splitlines()
+listed = [line.split(":")[0] for line in lines if line.startswith("Without ")]
+assert sorted(listed) == sorted(f"Without Plot {number} ({number + 1})" for number in range(count))

@@ -112,3 +112,15 @@ def rating(days, without=None):
     kind = "full sun" if hours >= 6 else "part sun" if hours >= 4 else "part shade" if hours >= 2 else "low light"
     clock = lambda minutes: f"{minutes // 60}:{int(minutes) % 60:02}"
     return f"{kind}, {clock(all_day)} a day, {clock(after_noon)} after noon"
+
+
+# The start and end of each spell of one kind of light, in minutes since midnight.
+def spells(garden, date, kind):
+    lit = {
+        minute
+        for minute, sun in suns_by_minute(garden["latitude"], date).items()
+        if light(shadows(garden, date.month, sun)) == kind
+    }
+    starts = sorted(minute for minute in lit if minute - 1 not in lit)
+    ends = sorted(minute + 1 for minute in lit if minute + 1 not in lit)
+    return list(zip(starts, ends))

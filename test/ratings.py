@@ -1,11 +1,15 @@
 #!/usr/bin/env python3
-# Compares the ratings that the built program gives with model.py's.
-import multiprocessing
+# Compares the built program's whole report, and the rating in its picture, with model.py's.
+import datetime, multiprocessing
 
 import model
 from gardens import GARDENS, SEASONS, run
-from model import DATES
+from model import DATES, MONTHS
 from picture import Picture
+
+
+def clock(minute):
+    return f"{minute // 60:02}:{minute % 60:02}"
 
 
 def check_picture(picture, season, rating):
@@ -13,14 +17,31 @@ def check_picture(picture, season, rating):
     assert words[2:4] == [f"Season: {season}", f"Growing light, with the sun at least 10° high: {rating}"], words[:4]
 
 
+# `high` has the model's high_minutes for each day of each month.
+def check_report(report, garden, months, high):
+    days = [day for month in months for day in high[month]]
+    expected = [garden["name"], f"Season: {model.rating(days)}"]
+    for month in months:
+        expected.append(f"{MONTHS[month - 1]}: {model.rating(high[month])}")
+        for kind in ["sunny", "dappled"]:
+            if spells := model.spells(garden, datetime.date(2026, month, 15), kind):
+                expected.append(f"  {kind} " + " ".join(f"{clock(start)}-{clock(end)}" for start, end in spells))
+
+    names = [obstacle["name"] for obstacle in garden["obstacles"]]
+    for name in sorted(names, key=lambda name: -model.growing_light(days, without=name)[0]):
+        expected.append(f"Without {name} ({names.index(name) + 1}): {model.rating(days, without=name)}")
+    assert report == "\n".join(expected) + "\n", (report, expected)
+
+
 # Returns the classes of the garden's seasons.
 def check(garden):
-    high = {date: model.high_minutes(garden, date) for date in DATES}
+    high = {month: [model.high_minutes(garden, date) for date in DATES if date.month == month] for month in range(1, 13)}
     classes = set()
     for season, months in SEASONS.items():
-        rating = model.rating([high[date] for date in DATES if date.month in months])
+        rating = model.rating([day for month in months for day in high[month]])
         try:
             check_picture(run(garden, "--season", season), season, rating)
+            check_report(run(garden, "--season", season, "--report"), garden, months, high)
         except AssertionError as error:
             raise AssertionError(garden["name"], season) from error
         classes.add(rating.split(",")[0])

@@ -41,6 +41,9 @@ fn Rating.class(self) -> Class {
     :low_light => 0 <= @all_day < 2 * an_hour_a_day
   }
 
+  // A class never promises more hours than the average, even once that's rounded down.
+  claim 60 * result.hours <= @all_day / (2 * @days)
+
   Class.all.first_where(class => @all_day >= 2 * 60 * class.hours * @days)
     else panic("light is never negative")
 }
@@ -59,14 +62,6 @@ pub fn Rating.describe(self) -> Text {
   all_day = hours_and_minutes(average(@all_day, @days))
   after_noon = hours_and_minutes(average(@after_noon, @days))
   "{@class().title}, {all_day} a day, {after_noon} after noon"
-}
-
-// A class never promises more hours than the spot gets, or than the figure that's beside it.
-pub proof fn class_is_earned(rating: Rating) {
-  require rating.days > 0, rating.all_day >= 0
-
-  claim 2 * 60 * rating.class().hours * rating.days <= rating.all_day
-  claim 60 * rating.class().hours <= average(rating.all_day, rating.days)
 }
 
 // The definition of growing light, in half minutes, with one minute for each position of the sun.

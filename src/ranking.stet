@@ -99,15 +99,16 @@ fn verdict(obstacles: [Obstacle], credits: [Credit], tally: Tally, period: Perio
 }
 
 fn verdict_without_taker(tally: Tally, period: Period) -> Verdict {
-  if tally.total() == 0 {
-    Verdict {
-      headline: "Nothing takes any light away{period.ending}",
-      detail: "The sun never rises{period.ending}.",
+  if tally.sunny == tally.total() {
+    reason = if tally.sunny == 0 {
+      "The sun never rises"
+    } else {
+      "The spot is sunny whenever the sun is up"
     }
-  } else if tally.sunny == tally.total() {
+
     Verdict {
       headline: "Nothing takes any light away{period.ending}",
-      detail: "The spot is sunny whenever the sun is up{period.ending}.",
+      detail: "{reason}{period.ending}.",
     }
   } else {
     Verdict {

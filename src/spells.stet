@@ -43,6 +43,11 @@ pub fn find(obstacles: [Obstacle], month: Month, suns: [Vector]) -> List<Spell> 
 
   var found = List<Spell>()
   for at, sun in suns {
+    invariant every light: Light {
+      minutes_in(found, light)
+        == minutes_of(light, obstacles, month, suns[..at].filter(each => each.up > 0.0))
+    }
+
     if sun.up > 0.0 {
       light = judge_minute(obstacles, month, sun).light
       if found.last() is some(last) and last.light == light and last.end() == at {

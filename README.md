@@ -2,11 +2,13 @@
 
 `sunpaths` shows when one spot in a garden gets sun. It draws an SVG sky chart of the walls,
 buildings and trees around the spot, under the sun's arcs and hour lines. Beside that are monthly
-bars of sunny, dappled and shaded time, and the obstacle that takes away the most light.
+bars of sunny, dappled and shaded time, and the obstacle that takes away the most light. It also
+rates the spot as plants are labelled, for a growing season.
 
     stet release -o out/sunpaths
     out/sunpaths examples/london.json -o chart.svg    # without -o, it prints the SVG
     out/sunpaths examples/london.json --days          # each day's minutes, as CSV
+    out/sunpaths examples/london.json --report --season Apr-Sep    # what will grow there, as text
 
 A garden of `-` is read from standard input. The exit code is 1 for a mistake in the garden, 2 for a
 wrong option or a file that can't be read, and 3 if the result can't be saved.
@@ -43,6 +45,32 @@ The totals count every minute of all 365 days. A minute is **shaded** if a wall,
 in leaf hides the sun, **dappled** if only bare trees do, and otherwise **sunny**. Obstacles are ranked
 by the light that removing just that one would restore, with dappled time counting half.
 
+## Seasons, ratings and the report
+
+`--season` takes months as `leaves` does, such as `Oct-Mar` or `"Jan, Jun-Aug"`, but not `evergreen` or
+`never`. They keep the order written, and a repeated month counts once. `--days` then lists only those
+months. The picture shows them and their rating, and its headline and list are for those months, still
+counting all daylight. Its arcs and monthly bars always cover the year.
+
+**Growing light** counts only the minutes in which the sun is at least 10° high, a sunny one in full and
+a dappled one as half. An exact average of 6 hours a day or more is `full sun`, of 4 is `part sun`, of 2
+is `part shade`, and of less is `low light`. A **rating** gives the class, the average, and the part of it
+that comes from 12:00 solar time onward. Both figures are rounded down.
+
+`--report` gives text instead of the picture, for `Jan-Dec` if there's no season. It can't be used with
+`--days`. Here's part of one:
+
+    The herb bed at Elm Row
+    Season: full sun, 7:30 a day, 3:26 after noon
+    Apr: full sun, 7:09 a day, 3:33 after noon
+      sunny 07:04-07:36 09:00-12:27 14:38-16:44
+      dappled 12:27-14:38
+    Without Birch (6): full sun, 8:49 a day, 3:26 after noon
+
+Under each month are the spells on its 15th, in solar time and including low sun. Last comes every
+obstacle, with the season's rating if it alone were removed. They go by the growing light that they'd
+restore, so their order may differ from the picture's. Names are whole, with a space for each control character.
+
 ## What's proved, and what's only tested
 
 The proofs start from the garden as it was read, and take three things as given: the formula for the
@@ -51,21 +79,32 @@ sun's position, whether a shape hides the sun, and the lengths of the months. Fr
 - Each of those minutes is counted once, as sunny, dappled or shaded, with its own month's leaves. So
   the three add up exactly to the daylight, for each day, each month and the year.
 - A minute is shaded only if something other than a bare tree hides the sun.
-- A month's and the year's totals and credits count each of their days once.
-- An obstacle's credit for a day, a month or the year is exactly the difference between that time with
-  it and without it, and is never negative. Together, a day's credits never come to more light than was lost.
+- A month's, a season's and the year's totals and credits count each of their days once.
+- An obstacle's credit for a day, a month, a season or the year is exactly the difference between that
+  time with it and without it, and is never negative. Together, a day's credits never come to more light
+  than was lost.
 - The ranking has each obstacle once, in order of the light that removing it would restore, with dappled
   time counting half. Obstacles that tie keep the file's order.
-- The headline is worded from the year's true credits. It names the obstacle that takes the most, calls
-  a tie a tie, and names none if no removal would restore any light.
+- The headline is worded from the true credits of the season, or else the year. It names the obstacle that
+  takes the most, calls a tie a tie, and names none if no removal would restore any light.
+- Each rating in the report or the picture is worded from the exact growing light of its month or season,
+  all day and after noon, with each date counted once.
+- The class is the one that the exact average earns, so rounding never makes it sunnier. An average is
+  rounded down to a minute.
+- The rating without an obstacle is worded from the exact growing light of the garden with that one removed.
+- The ranking for the report has each obstacle once, in order of that exact light. Ties keep the file's order.
+- A day's spells are in order, don't overlap, are each as long as they can be, and hold only daylight
+  of their own kind. They add up exactly to the sunny and dappled minutes that are counted for `--days`.
 
-The proofs stop at those numbers, that order and the headline's words. These are only tested:
+The proofs stop at those numbers, those orders and the headline's words. These are only tested:
 - The sun's position, which shapes hide it, and the calendar. test/shadows.py compares every day's
   minutes, every monthly total, the list and the headline with a separate model that casts shadows on
   the ground. Its ten gardens run from pole to pole. The model uses the same formula for the sun's
   declination, which is compared with a more exact formula on every date, and an almanac on six.
-- Reading the garden, including its months in leaf.
-- Writing numbers as hours and minutes, shortening names, and putting the results in the CSV or on the page.
+- Reading the garden, including its months in leaf, and reading `--season`.
+- Writing numbers as hours and minutes, wording a rating, shortening or cleaning names, and putting the
+  results in the CSV, in the report or on the page. test/ratings.py compares the whole report, and the
+  picture's rating, with the model, for the ten gardens and four seasons.
 - Where things are in the finished SVG. test/chart.py checks the compass, the arcs and their colours, the
   hour lines and their labels. test/outlines.py checks, to a pixel, that an outline covers just the sky
   that its obstacle hides, and that its number is on it. test/bars.py checks the bars against the figures.
@@ -75,4 +114,5 @@ No test renders the SVG, so its colours have only been looked at. In another fon
 name may not fit.
 
 Ranges and impossible obstacles are checked at run time, as the garden is read. A small garden takes a
-fraction of a second, and one of 15,000 obstacles takes about 70 seconds and 150 MB.
+fraction of a second, and one of 15,000 obstacles takes about 70 seconds and 150 MB. A picture with
+a season takes up to twice as long, since growing light is counted separately.

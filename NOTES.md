@@ -1,19 +1,27 @@
 # Notes
 
 ## Open questions about the spec
-None.
+- With `--by-name`, is a line's "light combined" what removing all its pieces together would restore?
+  It's taken to be, since "Without Fence" has to be true of the garden without the fence (rules 3 and 8).
+  Where pieces hide the same sky, as in a hedge, that's more than their separate figures add up to.
 
 ## Rules that must always hold
 1. Sunny, dappled and shaded minutes add up exactly to each day's daylight.
 2. A bare tree never counts as full shade, however many of them stand in a row.
-3. An obstacle is credited only with the light that removing it would really restore.
-4. The obstacle that's named is the one that takes away the most, over the season if one is given, and
-   none is named if removing it would restore nothing.
+3. An obstacle is credited only with the light that removing it would really restore, and a line of
+   several pieces with the light that removing them all would.
+4. The obstacle or line that's named is the one that takes away the most, over the season if one is
+   given, and none is named if removing it would restore nothing.
 5. The sun is where it really would be, in both hemispheres, in the tropics and at the poles.
 6. The picture agrees with the numbers: an outline covers just the sky that its obstacle hides.
 7. A spot never gets a sunnier class than its growing light earns, whatever the rounding.
-8. The rating promised without an obstacle is exactly the one that the garden gets once it's removed.
+8. The rating promised without an obstacle, or without a line's pieces, is exactly the one that the
+   garden gets once they're removed.
 9. A day's spells add up exactly to its sunny and dappled minutes in `--days`.
+10. Every obstacle belongs to exactly one line.
+11. `--by-name` never changes the light that the spot gets: its monthly figures, its season's and months'
+    ratings, and its spells.
+12. Where no two obstacles share a name, `--by-name` changes no answer.
 
 ## Other rules
 - Daylight is the minutes in which the sun's centre is above a level horizon, with no refraction.
@@ -28,10 +36,12 @@ None.
 - Obstacles that tie for the most light are reported as a tie. Two are named, and of more, the first.
   The headline gives no obstacle's number.
 - An obstacle's light is rounded down to a minute, and "sunny per day" to the nearest. Totals are exact.
-- Obstacles are numbered in the file's order, and may share a name. The list has them all. On the
-  chart, they get their numbers in the list's order, and an hour's or a month's label moves to make
-  room if it can. One that still has no room goes without a number, but keeps its name as a tooltip.
-- The list puts obstacles that tie in the file's order.
+- Obstacles are numbered in the file's order, and may share a name. The list has all their lines. On
+  the chart, they get their numbers in the list's order, and a line's pieces in the file's. An hour's or
+  a month's label moves to make room if it can. An obstacle that still has no room goes without a
+  number, but keeps its name as a tooltip.
+- Names are matched whole, before they're shortened or cleaned, so two lines may look alike.
+- Trees have the same months in leaf however those are written, so `evergreen` matches `Jan-Dec`.
 - On the chart, a number's centre is within its own outline.
 - Long names are shortened with "…" in the picture, and wide ones are set in smaller type.
 - The picture shows a season and its rating whenever `--season` is given, even as `Jan-Dec`. Months that

@@ -2,11 +2,28 @@
 import json { Json }
 import ./calendar { Month }
 import ./light { Obstacle }
+import ./lines { Lines }
 import ./shapes { Crown, Panel, Point, millimetre }
 import ./sun { Latitude }
 import ./vector { Vector }
 
-pub data Garden { name: Text, latitude: Latitude, obstacles: List<Obstacle> }
+pub data Garden { name: Text, latitude: Latitude, obstacles: List<Obstacle>, lines: Lines }
+  where lines.line_of.size == obstacles.size
+
+// Each obstacle starts with a line of its own.
+pub fn Garden.new(name: Str, latitude: Latitude, take obstacles: List<Obstacle>) -> Garden {
+  Garden { name, latitude, lines: Lines.one_each(obstacles.size), obstacles }
+}
+
+// The same garden, with one line for all the obstacles that share a name.
+pub fn Garden.by_name(take self) -> Garden {
+  Garden { ..self, lines: Lines.by_name(@obstacles.map(obstacle => obstacle.name)) }
+}
+
+// A line goes by its first piece's name and colour.
+pub fn Garden.first_piece(self, line: Int) -> read Obstacle { @obstacles[@lines.pieces[line][0]] }
+
+pub spec fn Garden.without(self, line: Int) -> [Obstacle] { @lines.without(line, @obstacles) }
 
 pub table Problem    | message: Str {
   wall_has_no_length | "its two ends are the same point"
@@ -65,7 +82,7 @@ pub fn read(source: [u8]) -> Garden {
     obstacles.push(obstacle)
   }
 
-  Garden { name: file.name, latitude: file.latitude, obstacles }
+  Garden(file.name, file.latitude, obstacles)
 }
 
 fn Entry.name(self) -> Str {

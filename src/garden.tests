@@ -18,7 +18,7 @@ fn tree(fields: Str) -> Obstacle {
 }
 
 test "only the latitude is needed" {
-  expect read(`{"latitude": -33.9}`) == Garden { name: "Sun paths", latitude: -33.9, obstacles: [] }
+  expect read(`{"latitude": -33.9}`) == Garden("Sun paths", -33.9, [])
 }
 
 test "positions are measured from the spot" {

@@ -18,18 +18,18 @@ expect Rating { days: 2, all_day: 1347, after_noon: 407 }.describe()
   == "part sun, 5:36 a day, 1:41 after noon"
 
 test "the sun counts from 10 degrees, which on the equator is 40 minutes after it rises" {
-  field = Garden { name: "", latitude: 0.0, obstacles: [] }
+  field = Garden("", 0.0, [])
   expect rate_day(field, Date { month: :mar, day: 20 }).as_is.describe()
     == "full sun, 10:40 a day, 5:20 after noon"
 }
 
 test "a sun that never gets 10 degrees high gives no growing light" {
-  field = Garden { name: "", latitude: each(60.0, 90.0), obstacles: [] }
+  field = Garden("", each(60.0, 90.0), [])
   expect rate_month(field, :dec).as_is == Rating { days: 31 }
 }
 
 test "a season is averaged over its days, and not over its months" {
-  pole = Garden { name: "", latitude: -90.0, obstacles: [] }
+  pole = Garden("", -90.0, [])
   found = rate_season(pole, Season { months: [:jun, :jan] })
   expect found.months.map(rating => rating.describe())
     == ["low light, 0:00 a day, 0:00 after noon", "full sun, 24:00 a day, 12:00 after noon"]
@@ -41,8 +41,7 @@ test "the rating without an obstacle is the one that the garden gets once it's r
   plan = Garden { ..garden.read(london), latitude: each(51.5, -20.0) }
   season = each(whole_year, Season { months: [:nov, :apr] })
   for index, promised in rate_season(plan, season).whole.without {
-    var cleared = copy plan
-    _ = cleared.obstacles.remove(index)
+    cleared = Garden("", plan.latitude, plan.obstacles[..index] + plan.obstacles[index + 1..])
     expect promised == rate_season(cleared, season).whole.as_is
   }
 }

@@ -14,7 +14,7 @@ test "a label takes the first free place, and there may be none" {
 test "every arc is named, at every latitude" {
   for degrees in -90..=90 by 3 {
     latitude = F64(degrees)
-    drawn = draw(Garden { name: "", latitude, obstacles: [] }, [])
+    drawn = draw(Garden("", latitude, []), [])
     for month in Month.all {
       has_arc = not sun.daylight(latitude, sky_chart.charted_day(month)).is_empty()
       expect drawn.text().contains(">{month.short_title()}<") == has_arc
@@ -25,14 +25,14 @@ test "every arc is named, at every latitude" {
 test "two trees in the same place both get a number" {
   crown = Crown { centre: direction(0.0, 40.0).times(10.0), radius: 4.0, half_height: 4.0 }
   tree = Obstacle { name: "Elm", kind: :tree([]), shape: :crown(crown) }
-  drawn = draw(Garden { name: "", latitude: 50.0, obstacles: [tree, tree] }, [0, 1])
+  drawn = draw(Garden("", 50.0, [tree, tree]), [0, 1])
   expect drawn.text().contains(">1<") and drawn.text().contains(">2<")
 }
 
 test "where there's room for one number, the bigger taker gets it" {
   crown = Crown { centre: direction(0.0, 30.0).times(100.0), radius: 1.0, half_height: 1.0 }
   tree = Obstacle { name: "Elm", kind: :tree([]), shape: :crown(crown) }
-  drawn = draw(Garden { name: "", latitude: 50.0, obstacles: [tree, tree] }, [1, 0])
+  drawn = draw(Garden("", 50.0, [tree, tree]), [1, 0])
   expect drawn.text().contains(">2<") and not drawn.text().contains(">1<")
 }
 
@@ -58,14 +58,14 @@ test "a narrow wall that lies under an hour's label still gets its number" {
   }
 
   wall = Obstacle { name: "Gable", kind: :wall, shape: :panels([panel]) }
-  words = words_in(draw(Garden { name: "", latitude: 22.0, obstacles: [wall] }, [0]).text())
+  words = words_in(draw(Garden("", 22.0, [wall]), [0]).text())
   expect words.has("1") and words.has("6h")
 }
 
 // All that's written on a chart apart from its degrees, in alphabetical order.
 fn names_on_chart(latitude: Latitude, obstacles: [Obstacle]) -> List<Text> {
   ranked = List.filled_by(obstacles.size, index => index)
-  drawn = draw(Garden { name: "", latitude, obstacles }, ranked)
+  drawn = draw(Garden("", latitude, obstacles), ranked)
   words_in(drawn.text()).filter(word => not word.ends_with("°")).sorted()
 }
 

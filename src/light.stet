@@ -1,5 +1,6 @@
 // The rules of light: what reaches the spot, and what each obstacle takes away.
 import ./calendar { Month }
+import ./lines { Lines }
 import ./shapes { Shape }
 import ./vector { Vector }
 
@@ -19,8 +20,8 @@ pub fn Obstacle.lets_through(self, month: Month, sun: Vector) -> Light {
   }
 }
 
-// The one obstacle whose removal would brighten a minute, and the light that there would be then.
-pub data Culprit { index: Size, light_without: Light }
+// The one line whose removal would brighten a minute, and the light that there would be then.
+pub data Culprit { line: Int, light_without: Light }
 
 pub data Minute { light: Light, culprit: Culprit? }
 
@@ -39,45 +40,54 @@ pub spec fn light_among(obstacles: [Obstacle], month: Month, sun: Vector) -> Lig
   }
 }
 
-pub spec fn Minute.light_without(self, index: Int) -> Light {
-  if @culprit is some(culprit) and culprit.index == index { culprit.light_without } else { @light }
+pub spec fn Minute.light_without(self, line: Int) -> Light {
+  if @culprit is some(culprit) and culprit.line == line { culprit.light_without } else { @light }
 }
 
-pub fn judge_minute(obstacles: [Obstacle], month: Month, sun: Vector) -> Minute {
+pub fn light_at(obstacles: [Obstacle], month: Month, sun: Vector) -> Light {
+  claim result == light_among(obstacles, month, sun)
+
+  darkest(obstacles.map(obstacle => obstacle.lets_through(month, sun)))
+}
+
+pub fn judge_minute(obstacles: [Obstacle], lines: Lines, month: Month, sun: Vector) -> Minute {
+  require lines.line_of.size == obstacles.size
+
   claim result.light == light_among(obstacles, month, sun)
 
   // Bare trees never make full shade, however many there are.
   claim if obstacles.all(each => is_bare_tree(each, month)) { result.light != :shaded }
 
-  // The answer for each obstacle is what we'd find by taking it out of the garden.
-  claim every index in 0..obstacles.size {
-    result.light_without(index) == light_among(obstacles.without(index), month, sun)
+  // The answer for each line is what we'd find by taking all its pieces out of the garden.
+  claim every line in 0..lines.count() {
+    result.light_without(line) == light_among(lines.without(line, obstacles), month, sun)
   }
 
-  // An obstacle is only blamed if the minute would be brighter without it.
+  // A line is only blamed if the minute would be brighter without it.
   claim if result.culprit is some(culprit) {
-    culprit.index < obstacles.size
+    0 <= culprit.line < lines.count()
       and (result.light, culprit.light_without) is (:shaded, :sunny | :dappled) | (:dappled, :sunny)
   }
 
-  judge(obstacles.map(obstacle => obstacle.lets_through(month, sun)))
+  passed = obstacles.map(obstacle => obstacle.lets_through(month, sun))
+  light = darkest(passed)
+  Minute { light, culprit: if light is :sunny { none } else { sole_culprit(passed, lines, light) } }
 }
 
-// Combines what each obstacle lets through. The darkest wins, and is only to blame if it's alone.
-fn judge(passed: [Light]) -> Minute {
-  if passed.find(:shaded) is some(index) {
-    behind: Light = if passed.has(:dappled) { :dappled } else { :sunny }
-    return Minute { light: :shaded, culprit: sole_culprit(passed, index, behind) }
-  }
-
-  if passed.find(:dappled) is some(index) {
-    return Minute { light: :dappled, culprit: sole_culprit(passed, index, :sunny) }
-  }
-
-  Minute { light: :sunny, culprit: none }
+// Combines what each obstacle lets through.
+fn darkest(passed: [Light]) -> Light {
+  if passed.has(:shaded) { :shaded } else if passed.has(:dappled) { :dappled } else { :sunny }
 }
 
-// Blames the first of the darkest obstacles, unless a later one is just as dark.
-fn sole_culprit(passed: [Light], index: Size, light_without: Light) -> Culprit? {
-  if passed[index + 1..].has(passed[index]) { none } else { Culprit { index, light_without } }
+// Blames the line of the first of the darkest obstacles, unless another line is just as dark.
+fn sole_culprit(passed: [Light], lines: Lines, light: Light) -> Culprit? {
+  line = lines.line_of[try passed.find(light)]
+  var light_without = Light.sunny
+  for index, other in passed {
+    if other is :sunny or lines.line_of[index] == line { continue }
+    if other == light { return none }
+    light_without = other
+  }
+
+  Culprit { line, light_without }
 }

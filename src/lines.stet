@@ -29,6 +29,13 @@ pub fn Lines.count(self) -> Int { @pieces.size }
 // A line has its first piece's number, and obstacles are numbered from 1.
 pub fn Lines.number(self, line: Int) -> Int { @pieces[line][0] + 1 }
 
+// The obstacles that are left once all of a line's pieces are removed.
+pub spec fn Lines.without<T: Exact>(self, line: Int, obstacles: [T]) -> [T] {
+  range_list(0, obstacles.size)
+    .filter(index => @line_of.get(index) != line)
+    .map(index => obstacles[index])
+}
+
 pub fn Lines.one_each(obstacle_count: Size) -> Lines {
   Lines {
     pieces: List.filled_by(obstacle_count, index => [index]),

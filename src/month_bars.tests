@@ -18,5 +18,5 @@ test "a month of polar night has no bar" {
 
 test "the scale fits the longest days" {
   (latitude, hours) = each((0.0, 12), (-40.0, 16), (51.5, 20), (90.0, 24))
-  expect scale_hours(year.survey_year(Garden { name: "", latitude, obstacles: [] })) == hours
+  expect scale_hours(year.survey_year(Garden("", latitude, []))) == hours
 }

@@ -74,7 +74,7 @@ expect describe(-33.8688).starts_with("Latitude 33.87° S.")
 expect describe(0.0).starts_with("Latitude 0°.")
 
 test "a name can't add markup, or make the file invalid" {
-  plan = Garden { name: "<b>Tom & Jo\u{1}", latitude: 0.0, obstacles: [] }
+  plan = Garden("<b>Tom & Jo\u{1}", 0.0, [])
   picture = draw(plan, year.survey_year(plan), none)
   expect picture.contains("<title>&lt;b&gt;Tom &amp; Jo\u{FFFD}</title>")
   expect not picture.contains("<b>")

@@ -19,14 +19,14 @@ test "an arc is split where its light changes" {
 
 test "each arc is drawn with its own month's leaves" {
   obstacles: List<Obstacle> = [east_screen(:tree([:apr, :may, :jun]))]
-  chart = draw(Garden { name: "", latitude: 45.0, obstacles })
+  chart = draw(Garden("", 45.0, obstacles))
   expect (count(chart, "sunny"), count(chart, "dappled"), count(chart, "shaded")) == (12, 9, 3)
 }
 
 test "there are hour lines and arcs only where the sun is up" {
-  london = draw(Garden { name: "", latitude: 51.5, obstacles: [] })
+  london = draw(Garden("", 51.5, []))
   expect (count(london, "hour"), count(london, "sunny")) == (17, 12)
-  pole = draw(Garden { name: "", latitude: each(-90.0, 90.0), obstacles: [] })
+  pole = draw(Garden("", each(-90.0, 90.0), []))
   expect (count(pole, "hour"), count(pole, "sunny")) == (24, 6)
 }
 

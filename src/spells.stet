@@ -1,7 +1,7 @@
 // Splits a day into spells, which are unbroken runs of minutes in the same light.
 import ./calendar { Date, Month }
 import ./garden { Garden }
-import ./light { Light, Obstacle, judge_minute, light_among }
+import ./light { Light, Obstacle, light_among, light_at }
 import ./sun { suns_around_clock }
 import ./survey { minutes_of }
 import ./vector { Vector }
@@ -49,7 +49,7 @@ pub fn find(obstacles: [Obstacle], month: Month, suns: [Vector]) -> List<Spell> 
     }
 
     if sun.up > 0.0 {
-      light = judge_minute(obstacles, month, sun).light
+      light = light_at(obstacles, month, sun)
       if found.last() is some(last) and last.light == light and last.end() == at {
         found[found.size - 1].size += 1
       } else {

@@ -4,16 +4,15 @@ const london: [u8] = embed "../examples/london.json"
 const midsummer = Date { month: :jun, day: 21 }
 
 test "spells are timed from midnight, and leave out the night" {
-  expect on_date(Garden { name: "", latitude: 0.0, obstacles: [] }, midsummer)
-    == [Spell { light: :sunny, first: 360, size: 720 }]
-  expect on_date(Garden { name: "", latitude: -80.0, obstacles: [] }, midsummer) == []
+  expect on_date(Garden("", 0.0, []), midsummer) == [Spell { light: :sunny, first: 360, size: 720 }]
+  expect on_date(Garden("", -80.0, []), midsummer) == []
 }
 
 test "the midnight sun's spells don't join over midnight" {
   from = Point { east: -1.0, north: -1.0 }
   panel = Panel { from, to: Point { ..from, east: 1.0 }, height: 9.0 }
   wall = Obstacle { name: "South wall", kind: :wall, shape: :panels([panel]) }
-  expect on_date(Garden { name: "", latitude: 90.0, obstacles: [wall] }, midsummer) == [
+  expect on_date(Garden("", 90.0, [wall]), midsummer) == [
     Spell { light: :sunny, first: 0, size: 540 },
     Spell { light: :shaded, first: 540, size: 360 },
     Spell { light: :sunny, first: 900, size: 540 },

@@ -11,7 +11,10 @@ fn screen(kind: Kind, east: F64) -> Obstacle {
 
 // The equator has 360 minutes of sun in the east, and 360 in the west.
 fn at_equator(obstacles: [Obstacle]) -> Survey {
-  survey(obstacles, :mar, sun.daylight(0.0, Date { month: :mar, day: 1 }))
+  survey(obstacles, Lines.one_each(obstacles.size), :mar, sun.daylight(0.0, Date {
+    month: :mar,
+    day: 1,
+  }))
 }
 
 test "an open spot is sunny all day" {

@@ -4,7 +4,7 @@ const london: [u8] = embed "../examples/london.json"
 
 test "an open spot gets sun for about half of the year, anywhere on Earth" {
   latitude = each(-90.0, -33.9, 0.0, 51.5, 66.6, 90.0)
-  tally = survey_year(Garden { name: "Field", latitude, obstacles: [] }).tally(whole_year)
+  tally = survey_year(Garden("Field", latitude, [])).tally(whole_year)
   expect tally.dappled == 0 and tally.shaded == 0
 
   // The northern summer is about a week longer than the southern one.
@@ -24,8 +24,7 @@ test "each credit, for a month, a season or the year, is what a survey without t
   whole = survey_year(plan)
   winter = Season { months: [:nov, :dec, :jan, :apr] }
   for index in 0..plan.obstacles.size {
-    var cleared = copy plan
-    _ = cleared.obstacles.remove(index)
+    cleared = Garden("", plan.latitude, plan.obstacles[..index] + plan.obstacles[index + 1..])
     after = survey_year(cleared)
     for season in [whole_year, winter] {
       expect whole.credits(season)[index] == difference(whole.tally(season), after.tally(season))
@@ -35,4 +34,29 @@ test "each credit, for a month, a season or the year, is what a survey without t
       expect month.credits[index] == difference(month.tally(), after.months[at].tally())
     }
   }
+}
+
+test "by name, the days are the same, and a line's credit is what removing all its pieces finds" {
+  set_time_limit(120s)
+
+  // The two trees of the hedge overlap, and the fence hides part of each.
+  plan = garden.read("""
+    \{"latitude": 50, "obstacles": [
+      \{"type": "tree", "name": "Hedge", "at": [-1, -4], "height": 5, "spread": 4, "leaves": "May-Oct"},
+      \{"type": "wall", "name": "Fence", "from": [-3, -3], "to": [3, -3], "height": 1.5},
+      \{"type": "tree", "name": "Hedge", "at": [1, -4], "height": 5, "spread": 4, "leaves": "evergreen"}]}
+    """)
+
+  apart = survey_year(plan)
+  together = survey_year(plan.by_name())
+  expect together.daily_table(whole_year) == apart.daily_table(whole_year)
+
+  credits = together.credits(whole_year)
+  expect credits == ["Hedge", "Fence"].map(name => {
+    cleared = Garden("", plan.latitude, plan.obstacles.filter(each => each.name != name))
+    difference(apart.tally(whole_year), survey_year(cleared).tally(whole_year))
+  })
+
+  pieces = apart.credits(whole_year)
+  expect credits[0].more_sun > pieces[0].more_sun + pieces[2].more_sun
 }

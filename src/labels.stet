@@ -74,7 +74,8 @@ fn Labels.squeeze_in(edit self, label: Label) {
   }
 }
 
-// Obstacles get their numbers in the order of `ranked`, so a crowd only loses the least important.
+// Each piece gets its line's number. Lines go in the order of `ranked`, so a crowd only loses the
+// least important.
 pub fn draw(garden: Garden, ranked: [Int]) -> Html {
   var labels = Labels {}
   for degrees in 0..360 by 30 {
@@ -94,14 +95,16 @@ pub fn draw(garden: Garden, ranked: [Int]) -> Html {
     labels.write("month", month.short_title(), month_places(garden.latitude, month))
   }
 
-  for index in ranked {
-    obstacle = garden.obstacles[index]
-    badge = Label {
-      face: :badge(sky_chart.colour_class(obstacle.kind), index + 1),
-      places: badge_places(obstacle.shape),
-    }
+  for line in ranked {
+    for index in garden.lines.pieces[line] {
+      obstacle = garden.obstacles[index]
+      badge = Label {
+        face: :badge(sky_chart.colour_class(obstacle.kind), garden.lines.number(line)),
+        places: badge_places(obstacle.shape),
+      }
 
-    if not labels.add(badge) { labels.squeeze_in(badge) }
+      if not labels.add(badge) { labels.squeeze_in(badge) }
+    }
   }
 
   // The altitudes go toward the pole, where the sun seldom is.

@@ -1,4 +1,4 @@
-import ./light { Obstacle }
+import ./light { Kind, Obstacle }
 import ./reading { words_in }
 import ./shapes { Point }
 
@@ -34,6 +34,26 @@ test "where there's room for one number, the bigger taker gets it" {
   tree = Obstacle { name: "Elm", kind: :tree([]), shape: :crown(crown) }
   drawn = draw(Garden("", 50.0, [tree, tree]), [1, 0])
   expect drawn.text().contains(">2<") and not drawn.text().contains(">1<")
+}
+
+test "each piece has its line's number, in its own colour" {
+  pieces: List<(Text, Kind)> = [
+    ("Hedge", :tree([])),
+    ("Hedge", :tree(Month.all)),
+    ("Elm", :tree([])),
+  ]
+  obstacles = List.filled_by(3, index => {
+    centre = direction(50.0 * F64(index), 40.0).times(10.0)
+    shape = Shape.crown(Crown { centre, radius: 2.0, half_height: 2.0 })
+    Obstacle { name: pieces[index].0, kind: pieces[index].1, shape }
+  })
+
+  drawn = draw(Garden("", 50.0, obstacles).by_name(), [1, 0]).text()
+  badges = drawn.split_text("class='badge ")
+    .list()[1..]
+    .map(badge => { "{badge.cut('\'').0} {words_in(badge)[0]}" })
+
+  expect badges == ["deciduous 3", "deciduous 1", "evergreen 1"]
 }
 
 // The direction that a place on the chart stands for.

@@ -1,8 +1,9 @@
-// Names the obstacle that takes away the most light, and lists what removing each would restore.
+// Names the line that takes away the most light, and lists what removing each would restore.
 import markup
 import unicode
 import ./calendar { Month }
-import ./light { Obstacle }
+import ./garden { Garden }
+import ./light { Kind }
 import ./month_bars { hours_and_minutes, left, right }
 import ./sky_chart
 import ./survey { Credit, Tally, takes_most, worth }
@@ -25,7 +26,7 @@ const notes: List<Text> = [
   "so the rows needn't add up to all the light that's lost.",
 ]
 
-pub fn bottom(obstacle_count: Int) -> F64 { first_row + F64(obstacle_count) * row_height + 26.0 }
+pub fn bottom(line_count: Int) -> F64 { first_row + F64(line_count) * row_height + 26.0 }
 
 // What the figures cover, and the words that say so.
 pub table Period | subject: Str | rate: Str       | ending: Str {
@@ -35,15 +36,16 @@ pub table Period | subject: Str | rate: Str       | ending: Str {
 
 data Verdict { headline: Text, detail: Text }
 
-fn verdict(obstacles: [Obstacle], credits: [Credit], tally: Tally, period: Period) -> Verdict {
-  require obstacles.size == credits.size
+// The names and the credits are in the order of the lines.
+fn verdict(names: [Text], credits: [Credit], tally: Tally, period: Period) -> Verdict {
+  require names.size == credits.size
 
   spec biggest = range_list(0, credits.size).filter(index => takes_most(credits, index))
 
-  // The headline names the obstacle that takes the most, and gives that one's credit.
+  // The headline names the line that takes the most, and gives that one's credit.
   claim if biggest is [only] {
     result.headline
-        == "{unicode.truncate(obstacles[only].name, 32)} takes away the most light{period.ending}"
+        == "{unicode.truncate(names[only], 32)} takes away the most light{period.ending}"
       and result.detail
         == "Without it, {period.subject} would have {duration(credits[only].more_sun)} more sun, and {duration(credits[only].less_shade)} less full shade."
   }
@@ -51,12 +53,12 @@ fn verdict(obstacles: [Obstacle], credits: [Credit], tally: Tally, period: Perio
   // A tie is called a tie. Two are named, and of more, the first.
   claim if biggest is [one, other] {
     result.headline
-      == "{unicode.truncate(obstacles[one].name, 16)} and {unicode.truncate(obstacles[other].name, 16)} tie for taking the most light{period.ending}"
+      == "{unicode.truncate(names[one], 16)} and {unicode.truncate(names[other], 16)} tie for taking the most light{period.ending}"
   }
 
   claim if biggest.size > 2 {
     result.headline
-      == "{unicode.truncate(obstacles[biggest[0]].name, 16)} and {biggest.size - 1} others tie for taking the most light{period.ending}"
+      == "{unicode.truncate(names[biggest[0]], 16)} and {biggest.size - 1} others tie for taking the most light{period.ending}"
   }
 
   // A tie's figure is the light that one of them takes, rounded down.
@@ -80,14 +82,14 @@ fn verdict(obstacles: [Obstacle], credits: [Credit], tally: Tally, period: Perio
   credit = credits[first]
   if takers.size == 1 {
     return Verdict {
-      headline: "{unicode.truncate(obstacles[first].name, 32)} takes away the most light{period.ending}",
+      headline: "{unicode.truncate(names[first], 32)} takes away the most light{period.ending}",
       detail: "Without it, {period.subject} would have {duration(credit.more_sun)} more sun, and {duration(credit.less_shade)} less full shade.",
     }
   }
 
-  name = unicode.truncate(obstacles[first].name, 16)
+  name = unicode.truncate(names[first], 16)
   others = if takers.size == 2 {
-    unicode.truncate(obstacles[takers[1]].name, 16)
+    unicode.truncate(names[takers[1]], 16)
   } else {
     "{takers.size - 1} others"
   }
@@ -127,8 +129,9 @@ fn light_minutes(credit: Credit) -> Int {
 
 fn duration(minutes: Int) -> Text { "{(minutes / 60).with_commas()} h {minutes % 60} min" }
 
-pub fn draw(obstacles: [Obstacle], credits: [Credit], tally: Tally, period: Period) -> Html {
-  Verdict { headline, detail } = verdict(obstacles, credits, tally, period)
+pub fn draw(garden: Garden, credits: [Credit], tally: Tally, period: Period) -> Html {
+  names = List.filled_by(garden.lines.count(), line => garden.first_piece(line).name)
+  Verdict { headline, detail } = verdict(names, credits, tally, period)
   var parts: List<Html> = [
     svg.fitted_text("heading", left, top, headline, size: 18.0, room: right - left),
     svg.text("", left, top + 26.0, detail),
@@ -137,9 +140,9 @@ pub fn draw(obstacles: [Obstacle], credits: [Credit], tally: Tally, period: Peri
   parts.push(draw_column_titles(period))
 
   var y = first_row
-  for index in survey.ranked(credits) {
-    parts.push(draw_obstacle(obstacles[index], index + 1, y))
-    parts.push(draw_credit(credits[index], most, y))
+  for line in survey.ranked(credits) {
+    parts.push(draw_line(garden, line, y))
+    parts.push(draw_credit(credits[line], most, y))
     y += row_height
   }
 
@@ -174,7 +177,9 @@ fn draw_column_titles(period: Period) -> Html {
   "{parts}"
 }
 
-fn draw_obstacle(obstacle: Obstacle, number: Int, y: F64) -> Html {
+fn draw_line(garden: Garden, line: Int, y: F64) -> Html {
+  obstacle = garden.first_piece(line)
+  number = garden.lines.number(line)
   colour = sky_chart.colour_class(obstacle.kind)
   width = svg.badge_width(number)
   name = unicode.truncate(obstacle.name, 22)
@@ -183,7 +188,9 @@ fn draw_obstacle(obstacle: Obstacle, number: Int, y: F64) -> Html {
     svg.badge(colour, Pixel { x: left + width / 2.0, y }, number),
     svg.fitted_text("", name_left, y, name, size: 13.0, room: leaves_left - name_left - 3.0),
   ]
-  if obstacle.kind is :tree(months_in_leaf) {
+  kinds = garden.lines.pieces[line].map(index => garden.obstacles[index].kind)
+  if obstacle.kind is :tree(months_in_leaf)
+      and kinds.all(kind => has_leaves(kind, months_in_leaf)) {
     for index, month in Month.all {
       class = if months_in_leaf.has(month) { "leaf {colour}" } else { "bare" }
       parts.push(svg.bar(class, leaves_left + leaf_width * F64(index), y, leaf_width - 1.0, 11.0))
@@ -191,6 +198,11 @@ fn draw_obstacle(obstacle: Obstacle, number: Int, y: F64) -> Html {
   }
 
   "<g><title>{obstacle.name}</title>\n{parts}</g>\n"
+}
+
+// Whether it's a tree that's in leaf for just these months, in whatever order they were written.
+fn has_leaves(kind: Kind, months: [Month]) -> Bool {
+  kind is :tree(own) and Set.of(own) == Set.of(months)
 }
 
 // `most` is the largest credit, in half minutes.

@@ -1,23 +1,25 @@
+import ./light { Obstacle }
 import ./reading { words_in }
 
 const sunless = Tally { shaded: 1000 }
 const small = Credit { more_sun: 61 }
 const large = Credit { more_sun: 125, less_shade: 70 }
 
-fn walls(count: Size) -> List<Obstacle> {
-  List.filled_by(count, index => Obstacle {
-    name: "Wall {index + 1}",
-    kind: :wall,
-    shape: :panels([]),
-  })
+fn wall_names(count: Size) -> List<Text> { List.filled_by(count, index => "Wall {index + 1}") }
+
+fn by_name(pieces: [(Text, Kind)]) -> Garden {
+  obstacles = pieces.map(((name, kind)) => Obstacle { name, kind, shape: :panels([]) })
+  Garden("", 0.0, obstacles).by_name()
 }
 
+fn walls(count: Size) -> Garden { by_name(wall_names(count).map(name => (name, Kind.wall))) }
+
 fn headline(credits: [Credit], tally: Tally = sunless) -> Text {
-  verdict(walls(credits.size), credits, tally, :year).headline
+  verdict(wall_names(credits.size), credits, tally, :year).headline
 }
 
 test "the biggest taker is named, with what removing it would restore" {
-  expect verdict(walls(2), [small, large], sunless, :year) == Verdict {
+  expect verdict(wall_names(2), [small, large], sunless, :year) == Verdict {
     headline: "Wall 2 takes away the most light",
     detail: "Without it, a year would have 2 h 5 min more sun, and 1 h 10 min less full shade.",
   }
@@ -55,8 +57,43 @@ test "a season's wording never speaks of a year" {
 }
 
 test "a season of polar night isn't called sunny" {
-  expect verdict(walls(1), [Credit {}], Tally {}, :season) == Verdict {
+  expect verdict(wall_names(1), [Credit {}], Tally {}, :season) == Verdict {
     headline: "Nothing takes any light away in the season",
     detail: "The sun never rises in the season.",
   }
+}
+
+test "the headline and the list go by lines, and a later obstacle keeps its number" {
+  plan = by_name([("Fence", :wall), ("Fence", :wall), ("Shed", :building)])
+  words = words_in(draw(plan, [small, large], sunless, :year).text()).join("|")
+  expect words.starts_with("Shed takes away the most light|")
+  expect words.contains("|Less shade|3|Shed|1:37|2:05|1:10|1|Fence|0:30|1:01|0:00|Light counts")
+  expect words_in(draw(plan, [large, large], sunless, :year).text())[0]
+    == "Fence and Shed tie for taking the most light"
+}
+
+fn line_of_pieces(kinds: [Kind]) -> Text {
+  draw_line(by_name(kinds.map(kind => ("Hedge", kind))), 0, 0.0).text()
+}
+
+const beech = Kind.tree([:may, :jun])
+
+test "a line shows months in leaf if all its pieces have the same ones, in any order" {
+  row = line_of_pieces([beech, :tree([:jun, :may]), beech])
+  expect (row.count("class='leaf deciduous'"), row.count("class='bare'")) == (2, 10)
+  expect line_of_pieces([:tree([]), :tree([])]).count("class='bare'") == 12
+}
+
+test "a line of unlike pieces has its first piece's colour, and no months in leaf" {
+  (kinds, colour) = each<(List<Kind>, Text)>(
+    ([beech, beech, :tree([:may])], "deciduous"),
+    ([beech, :tree([:may, :jul])], "deciduous"),
+    ([beech, :tree(Month.all)], "deciduous"),
+    ([:tree(Month.all), :building], "evergreen"),
+    ([:wall, beech], "wall"),
+  )
+
+  row = line_of_pieces(kinds)
+  expect row.contains("class='badge {colour}'")
+  expect not row.contains("class='leaf") and not row.contains("class='bare'")
 }

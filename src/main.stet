@@ -16,6 +16,7 @@ data Options {
   days: Bool,              // list each day's minutes as CSV, instead of drawing
   season: Season?,         // the months that matter, such as Apr-Sep or "Jan, Jun-Aug"
   report: Bool,            // rate the light for growing as text, instead of drawing
+  by_name: Bool,           // list obstacles that share a name as one, with their light combined
 } where not (report and days), "--report can't be used with --days"
 
 Options is cli.Cli {
@@ -54,7 +55,8 @@ fn overwrites_garden(out: cli.File?, source: [u8]) -> Bool {
 
 fn run(options: Options) {
   source = read_source(options.garden)
-  plan = read_garden(source)
+  var plan = read_garden(source)
+  if options.by_name { plan = plan.by_name() }
   if overwrites_garden(options.out, source) catch e { fail Failure.write_failed("{e}") } {
     fail Failure.write_failed("--out is the garden file itself, or a copy of it")
   }

@@ -1,4 +1,4 @@
-// Says in plain text how a spot is rated for a season, and what removing each obstacle would do.
+// Says in plain text how a spot is rated for a season, and what removing each line would do.
 import ./calendar { Month, Season, dates_in, dates_in_season }
 import ./garden { Garden }
 import ./growing { Rating }
@@ -16,14 +16,15 @@ pub fn write(garden: Garden, season: Season) -> Text {
     rating.is_for(garden.latitude, garden.obstacles, dates_in(month))
   }
 
-  claim before obstacle_line(name, number, rating) {
-    1 <= number <= garden.obstacles.size
-      and name == garden.obstacles[number - 1].name
-      and rating.is_for(
-        garden.latitude,
-        garden.obstacles.without(number - 1),
-        dates_in_season(season),
-      )
+  // It has the name and number of its first piece, and the rating with all its pieces removed.
+  claim before obstacle_line(name, number, piece_count, rating) {
+    1 <= number <= garden.obstacles.size and {
+      line = garden.lines.line_of[number - 1]
+      garden.lines.pieces[line][0] == number - 1
+        and name == garden.obstacles[number - 1].name
+        and piece_count == garden.lines.pieces[line].size
+        and rating.is_for(garden.latitude, garden.without(line), dates_in_season(season))
+    }
   }
 
   found = growing.rate_season(garden, season)
@@ -33,8 +34,10 @@ pub fn write(garden: Garden, season: Season) -> Text {
     text.add(spell_lines(garden, month))
   }
 
-  for index in found.whole.ranked() {
-    text.add(obstacle_line(garden.obstacles[index].name, index + 1, found.whole.without[index]))
+  for line in found.whole.ranked() {
+    name = garden.first_piece(line).name
+    piece_count = garden.lines.pieces[line].size
+    text.add(obstacle_line(name, garden.lines.number(line), piece_count, found.whole.without[line]))
   }
 
   text
@@ -46,8 +49,9 @@ fn month_line(month: Month, rating: Rating) -> Text {
   "{month.short_title()}: {rating.describe()}\n"
 }
 
-fn obstacle_line(name: Str, number: Int, rating: Rating) -> Text {
-  "Without {on_one_line(name)} ({number}): {rating.describe()}\n"
+fn obstacle_line(name: Str, number: Int, piece_count: Int, rating: Rating) -> Text {
+  pieces = if piece_count > 1 { ", {piece_count} pieces" } else { "" }
+  "Without {on_one_line(name)} ({number}){pieces}: {rating.describe()}\n"
 }
 
 fn spell_lines(garden: Garden, month: Month) -> Text {

@@ -75,6 +75,34 @@ GARDENS = [
     site("The North Pole", 90, wall("Windbreak", (-4, 1), (2, 5), 1.2), tree("Mast", (5, -5), 4, 3, "Nov-May")),
 ]
 
+# These are for --by-name. Their pieces hide the same sky as one another, and as other lines do.
+SHARED_NAMES = [
+    site(
+        "A hedge behind a fence",
+        51.5,
+        wall("Fence", (-4, -3), (4, -3), 1.8),
+        wall("Fence", (4, -3), (4, 5), 1.8),
+        *(tree("Hedge", (east, -4), 4.5, 3, "Apr-Oct", crown_base=0) for east in [-3, -1.5, 0, 1.5, 3]),
+        tree("Pear", (-6, -2), 7, 4, "May-Oct"),
+        wall("Fence", (-4, 5), (-4, -3), 1.8),
+    ),
+    site(
+        "Pieces of every type, in the south",
+        -36.8,
+        tree("Next door", (1, 4), 8, 6, "never"),
+        tree("Ours", (-2, 3), 6, 4, "Oct-Apr"),
+        building("Next door", [(-1, 6), (7, 6), (7, 11), (-1, 11)], 7),
+        tree("ours", (-5, 1), 5, 3, "evergreen"),
+        wall("Next door", (3, -3), (3, 6), 2.2),
+        tree("Ours", (-3, 5), 9, 5, "Dec-Feb"),
+    ),
+    site(
+        "Two lines that tie, though no one piece takes anything",
+        40,
+        *(wall(name, (x * far, -4 * far), (x * far, 5 * far), 2.5 * far) for far in [1, 2] for name, x in [("West", -3), ("East", 3)]),
+    ),
+]
+
 # Each is written as the picture shows it, with the numbers of its months.
 SEASONS = {
     "Apr-Sep": [4, 5, 6, 7, 8, 9],

@@ -34,3 +34,22 @@ command = [os.environ["PROGRAM"], "estate.json", "--report", "--season", "Jun"]
 lines = subprocess.check_output(command, encoding="utf-8").splitlines()
 listed = [line.split(":")[0] for line in lines if line.startswith("Without ")]
 assert sorted(listed) == sorted(f"Without Plot {number} ({number + 1})" for number in range(count))
+
+# By name, each line has three pieces that are far apart in the file, and the page shrinks to the list.
+with open("estate.json") as file:
+    estate = json.load(file)
+line_count = count // 3
+for number, piece in enumerate(estate["obstacles"]):
+    piece["name"] = f"Plot {number % line_count}"
+with open("estate.json", "w") as file:
+    json.dump(estate, file)
+lines = subprocess.check_output([*command, "--by-name"], encoding="utf-8").splitlines()
+listed = [line.split(":")[0] for line in lines if line.startswith("Without ")]
+pieces = lambda number: len(range(number, count, line_count))
+assert sorted(listed) == sorted(f"Without Plot {n} ({n + 1}), {pieces(n)} pieces" for n in range(line_count))
+
+subprocess.run([os.environ["PROGRAM"], "estate.json", "--by-name", "-o", "estate.svg"], check=True)
+page = xml.parse("estate.svg").getroot()
+names = [text.text for text in page.findall("{*}g/{*}text") if text.text.startswith("Plot ")]
+assert sorted(names) == sorted(f"Plot {number}" for number in range(line_count))
+assert 0 < float(page.get("height")) - max(float(text.get("y")) for text in page.findall("{*}text")) < 100

@@ -80,6 +80,13 @@ def shadows(garden, month, sun):
     )
 
 
+# Obstacles that share a name are removed together, as with --by-name. This gives each name its line's
+# number and count of pieces, in the order of the numbers.
+def lines(garden):
+    names = [obstacle["name"] for obstacle in garden["obstacles"]]
+    return {name: (names.index(name) + 1, names.count(name)) for name in names}
+
+
 def light(shadows):
     if not shadows:
         return "sunny"

@@ -2,10 +2,11 @@
 # Checks that each outline in the finished SVG covers just the sky that its obstacle hides, and that
 # each obstacle's number is on its own outline.
 import cmath, multiprocessing, random, sys
+import xml.etree.ElementTree as xml
 from math import atan2, cos, hypot, pi, sin
 
 import model
-from gardens import GARDENS, building, run, site, tree, wall
+from gardens import GARDENS, SHARED_NAMES, building, run, site, tree, wall
 from picture import Picture, children, distance_to_line, is_filled, loops, place, points, title
 
 EDGE = 1  # An outline is drawn in straight steps, so it may be off by up to a pixel.
@@ -65,6 +66,24 @@ def check(garden):
         raise AssertionError(garden["name"]) from error
 
 
+# By name, the outlines are the same, and each number is on a piece of its line, in that piece's colour.
+def check_by_name(garden):
+    picture, apart = Picture(run(garden, "--by-name")), Picture(run(garden))
+    groups = picture.find("g", "obstacle")
+    assert list(map(xml.tostring, groups)) == list(map(xml.tostring, apart.find("g", "obstacle")))
+
+    lines, pieces = model.lines(garden), []
+    for group, obstacle in zip(groups, garden["obstacles"], strict=True):
+        face = str(lines[obstacle["name"]][0]), f"badge {colour(obstacle)}"
+        pieces.append((face, loops(children(group, "path", "body")[0].get("d"))))
+    faces = []
+    for badge in picture.find("g", "badge"):
+        [text] = children(badge, "text")
+        faces.append((text.text, badge.get("class")))
+        assert any(face == faces[-1] and is_filled(outline, place(text)) for face, outline in pieces), faces
+    assert sorted(faces) == sorted(face for face, _ in pieces), garden["name"]
+
+
 # Each obstacle is there three times, so that its number is crowded out of its first place.
 def random_garden(seed):
     rng = random.Random(seed)
@@ -89,4 +108,5 @@ if __name__ == "__main__":
     with multiprocessing.Pool() as pool:
         numbered = pool.map(check, GARDENS, chunksize=1)
         assert numbered == [len(garden["obstacles"]) for garden in GARDENS], numbered
+        pool.map(check_by_name, SHARED_NAMES, chunksize=1)
         pool.map(check, map(random_garden, range(count)), chunksize=1)

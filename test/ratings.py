@@ -3,7 +3,7 @@
 import datetime, multiprocessing
 
 import model
-from gardens import GARDENS, SEASONS, run
+from gardens import GARDENS, SEASONS, SHARED_NAMES, run
 from model import DATES, MONTHS
 from picture import Picture
 
@@ -27,29 +27,32 @@ def check_report(report, garden, months, high):
             if spells := model.spells(garden, datetime.date(2026, month, 15), kind):
                 expected.append(f"  {kind} " + " ".join(f"{clock(start)}-{clock(end)}" for start, end in spells))
 
-    names = [obstacle["name"] for obstacle in garden["obstacles"]]
-    for name in sorted(names, key=lambda name: -model.growing_light(days, without=name)[0]):
-        expected.append(f"Without {name} ({names.index(name) + 1}): {model.rating(days, without=name)}")
+    lines = model.lines(garden)
+    for name in sorted(lines, key=lambda name: -model.growing_light(days, without=name)[0]):
+        number, count = lines[name]
+        pieces = f", {count} pieces" if count >= 2 else ""
+        expected.append(f"Without {name} ({number}){pieces}: {model.rating(days, without=name)}")
     assert report == "\n".join(expected) + "\n", (report, expected)
 
 
 # Returns the classes of the garden's seasons.
-def check(garden):
+def check(garden, *options):
     high = {month: [model.high_minutes(garden, date) for date in DATES if date.month == month] for month in range(1, 13)}
     classes = set()
     for season, months in SEASONS.items():
         rating = model.rating([day for month in months for day in high[month]])
         try:
-            check_picture(run(garden, "--season", season), season, rating)
-            check_report(run(garden, "--season", season, "--report"), garden, months, high)
+            check_picture(run(garden, *options, "--season", season), season, rating)
+            check_report(run(garden, *options, "--season", season, "--report"), garden, months, high)
         except AssertionError as error:
             raise AssertionError(garden["name"], season) from error
         classes.add(rating.split(",")[0])
-    assert "Season" not in run(garden)
+    assert "Season" not in run(garden, *options)
     return classes
 
 
 if __name__ == "__main__":
     with multiprocessing.Pool() as pool:
         classes = set().union(*pool.map(check, GARDENS, chunksize=1))
+        pool.starmap(check, [(garden, "--by-name") for garden in SHARED_NAMES], chunksize=1)
     assert classes == {"full sun", "part sun", "part shade", "low light"}, classes

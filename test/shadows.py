@@ -1,13 +1,13 @@
 #!/usr/bin/env python3
 # Compares every figure that the built program gives with model.py's. Each credit is found by
-# leaving the obstacle out.
+# leaving out the obstacles of that name.
 import datetime, multiprocessing
 import xml.etree.ElementTree as xml
 from collections import Counter
 from math import asin, cos, radians, sin
 
 import model
-from gardens import GARDENS, SEASONS, run
+from gardens import GARDENS, SEASONS, SHARED_NAMES, run
 from model import DATES, MONTHS, light
 
 LIGHTS = ["sunny", "dappled", "shaded"]
@@ -68,19 +68,19 @@ def verdict(credits, daylight, lost, is_season):
     ]
 
 
-def check_ranking(words, names, days, is_season):
+def check_ranking(words, lines, days, is_season):
     minutes = sum(days.values(), Counter())
     sunny, dappled, shaded = tally(minutes)
     credits = {}
-    for name in names:
+    for name in lines:
         after = tally(minutes, without=name)
         credits[name] = (after[0] - sunny + (after[1] - dappled) / 2, after[0] - sunny, shaded - after[2])
     found = words[words.index("Year") + 6 :][:2]
     assert found == verdict(credits, minutes.total(), dappled + shaded, is_season), (found, credits)
 
     expected = []
-    for name in sorted(names, key=lambda name: -credits[name][0]):
-        expected += [str(names.index(name) + 1), name, *(clock(int(n)) for n in credits[name])]
+    for name in sorted(lines, key=lambda name: -credits[name][0]):
+        expected += [str(lines[name][0]), name, *(clock(int(n)) for n in credits[name])]
     found = words[words.index("Less shade") + 1 : -2]  # Two lines of notes follow the list.
     assert found == expected, (found, expected)
 
@@ -105,21 +105,21 @@ def arcs_in(picture):
 
 
 # Returns the garden's headlines, each with the line below it.
-def check(garden):
+def check(garden, *flags):
     year = {
         date: Counter(model.shadows(garden, date.month, sun) for sun in model.suns(garden["latitude"], date))
         for date in DATES
     }
-    names, headlines = [obstacle["name"] for obstacle in garden["obstacles"]], []
+    lines, headlines = model.lines(garden), []
     for season, months in [(None, range(1, 13)), *SEASONS.items()]:
-        options = ["--season", season] if season else []
+        options = [*flags, "--season", season] if season else flags
         days = {date: year[date] for month in months for date in DATES if date.month == month}
         picture = run(garden, *options)
         words = words_in(picture)
         try:
             check_days(run(garden, "--days", *options), days)
             check_months(words, year)
-            check_ranking(words, names, days, season is not None)
+            check_ranking(words, lines, days, season is not None)
             assert arcs_in(picture) == arcs_in(run(garden))
         except AssertionError as error:
             raise AssertionError(garden["name"], season) from error
@@ -133,6 +133,7 @@ if __name__ == "__main__":
 
     with multiprocessing.Pool() as pool:
         verdicts = sum(pool.map(check, GARDENS, chunksize=1), [])
+        pool.starmap(check, [(garden, "--by-name") for garden in SHARED_NAMES], chunksize=1)
 
     # The gardens have to reach every kind of headline, for a year and for a season.
     for kind in ["takes away the most", "wall tie", "others tie", "No single", "Nothing takes"]:

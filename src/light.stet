@@ -1,6 +1,6 @@
 // The rules of light: what reaches the spot, and what each obstacle takes away.
 import ./calendar { Month }
-import ./lines { Lines }
+import ./lines { Lines, any_left }
 import ./shapes { Shape }
 import ./vector { Vector }
 
@@ -70,6 +70,18 @@ pub fn judge_minute(obstacles: [Obstacle], lines: Lines, month: Month, sun: Vect
   }
 
   passed = obstacles.map(obstacle => obstacle.lets_through(month, sun))
+  prove every line in 0..lines.count() {
+    light_among(lines.without(line, obstacles), month, sun) == darkest_outside(line, passed, lines)
+  } by {
+    any_left(
+      lines,
+      line,
+      obstacles,
+      each => each.shape.hides(sun) and not is_bare_tree(each, month),
+    )
+    any_left(lines, line, obstacles, each => each.shape.hides(sun))
+  }
+
   light = darkest(passed)
   Minute { light, culprit: if light is :sunny { none } else { sole_culprit(passed, lines, light) } }
 }
@@ -79,11 +91,40 @@ fn darkest(passed: [Light]) -> Light {
   if passed.has(:shaded) { :shaded } else if passed.has(:dappled) { :dappled } else { :sunny }
 }
 
+spec fn darkest_outside(line: Int, passed: [Light], lines: Lines) -> Light {
+  if any index in 0..passed.size {
+    lines.line_of.get(index) != line and passed[index] is :shaded
+  } {
+    :shaded
+  } else if any index in 0..passed.size {
+    lines.line_of.get(index) != line and passed[index] is :dappled
+  } {
+    :dappled
+  } else {
+    :sunny
+  }
+}
+
 // Blames the line of the first of the darkest obstacles, unless another line is just as dark.
 fn sole_culprit(passed: [Light], lines: Lines, light: Light) -> Culprit? {
+  proved require lines.line_of.size == passed.size and light == darkest(passed) and light != :sunny
+
+  claim every line in 0..lines.count() {
+    Minute { light, culprit: result }.light_without(line) == darkest_outside(line, passed, lines)
+  }
+
+  claim if result is some(culprit) {
+    0 <= culprit.line < lines.count()
+      and culprit.light_without != light
+      and culprit.light_without != :shaded
+  }
+
   line = lines.line_of[try passed.find(light)]
   var light_without = Light.sunny
   for index, other in passed {
+    invariant light_without != light
+      and light_without == darkest_outside(line, passed[..index], lines)
+
     if other is :sunny or lines.line_of[index] == line { continue }
     if other == light { return none }
     light_without = other

@@ -91,6 +91,7 @@ fn darkest(passed: [Light]) -> Light {
   if passed.has(:shaded) { :shaded } else if passed.has(:dappled) { :dappled } else { :sunny }
 }
 
+// The darkest of what the other lines' obstacles let through.
 spec fn darkest_outside(line: Int, passed: [Light], lines: Lines) -> Light {
   if any index in 0..passed.size {
     lines.line_of.get(index) != line and passed[index] is :shaded

@@ -36,6 +36,7 @@ pub spec fn Lines.without<T: Exact>(self, line: Int, obstacles: [T]) -> [T] {
   if @line_of.get(obstacles.size - 1) == line { earlier } else { earlier + [last] }
 }
 
+// Removing a line is the same as any filter that drops just its pieces.
 pub proof fn without_is_filter<T: Exact>(
   lines: Lines,
   line: Int,
@@ -53,6 +54,7 @@ pub proof fn without_is_filter<T: Exact>(
   }
 }
 
+// If each obstacle has its own line, removing the line is removing the obstacle.
 pub proof fn without_only_piece<T: Exact>(lines: Lines, line: Int, obstacles: [T]) {
   require lines.are_one_each(), 0 <= line < lines.line_of.size
 
@@ -66,6 +68,7 @@ pub proof fn without_only_piece<T: Exact>(lines: Lines, line: Int, obstacles: [T
   }
 }
 
+// What's left has a match exactly when some other line has one.
 pub proof fn any_left<T: Exact>(lines: Lines, line: Int, obstacles: [T], matches: fn(T) -> Bool) {
   claim lines.without(line, obstacles).any(matches) == any index in 0..obstacles.size {
     lines.line_of.get(index) != line and matches(obstacles[index])
@@ -118,11 +121,6 @@ pub fn Lines.by_name(names: [Text]) -> Lines {
         and pieces[line].size > 0
         and 0 <= pieces[line][0] < index
         and names[pieces[line][0]] == known
-    }
-
-    invariant if are_distinct(names) {
-      pieces.size == index
-        and every earlier, line in line_of { line == earlier and pieces[earlier] == [earlier] }
     }
 
     if line_named.get(name) is some(line) {

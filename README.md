@@ -9,6 +9,7 @@ rates the spot as plants are labelled, for a growing season.
     out/sunpaths examples/london.json -o chart.svg    # without -o, it prints the SVG
     out/sunpaths examples/london.json --days          # each day's minutes, as CSV
     out/sunpaths examples/london.json --report --season Apr-Sep    # what will grow there, as text
+    out/sunpaths examples/london.json --by-name       # one line for obstacles that share a name
 
 A garden of `-` is read from standard input. The exit code is 1 for a mistake in the garden, 2 for a
 wrong option or a file that can't be read, and 3 if the result can't be saved.
@@ -71,6 +72,21 @@ Under each month are the spells on its 15th, in solar time and including low sun
 obstacle, with the season's rating if it alone were removed. They go by the growing light that they'd
 restore, so their order may differ from the picture's. Names are whole, with a space for each control character.
 
+## Listing by name
+
+Each obstacle has its own line in the report and in the picture's list. With `--by-name`, those with
+exactly the same name share one, whatever their types and wherever they are in the file:
+
+    Without Fence (2), 2 pieces: full sun, 9:45 a day, 5:11 after noon
+
+A line's light is what removing **all its pieces together** would restore. Where they hide the same sky,
+as a hedge's trees do, that's more than their separate figures add up to. The headline chooses among lines.
+
+A line has its first piece's number and colour, and other obstacles keep their numbers. It shows months
+in leaf only if all its pieces are trees with the same months. On the chart, each piece keeps its outline
+and colour, and is labelled with its line's number where there's room. The option changes nothing in
+`--days`, and a mistake in the garden is still reported with the piece's own number.
+
 ## What's proved, and what's only tested
 
 The proofs start from the garden as it was read, and take three things as given: the formula for the
@@ -80,19 +96,24 @@ sun's position, whether a shape hides the sun, and the lengths of the months. Fr
   the three add up exactly to the daylight, for each day, each month and the year.
 - A minute is shaded only if something other than a bare tree hides the sun.
 - A month's, a season's and the year's totals and credits count each of their days once.
-- An obstacle's credit for a day, a month, a season or the year is exactly the difference between that
-  time with it and without it, and is never negative. Together, a day's credits never come to more light
-  than was lost.
-- The ranking has each obstacle once, in order of the light that removing it would restore, with dappled
-  time counting half. Obstacles that tie keep the file's order.
-- The headline is worded from the true credits of the season, or else the year. It names the obstacle that
+- Every obstacle belongs to exactly one line. By name, two share a line exactly when they share a name.
+  Otherwise, or if no two share a name, each has its own.
+- Listing by name changes only the lines. The totals, the season's and months' ratings and the spells
+  come from the latitude and the obstacles alone.
+- A line's credit for a day, a month, a season or the year is exactly the difference between that time
+  with its pieces and without them all, and is never negative. Together, a day's credits never come to
+  more light than was lost.
+- The ranking has each line once, in order of the light that removing it would restore, with dappled
+  time counting half. Lines that tie go by number.
+- The headline is worded from the true credits of the season, or else the year. It names the line that
   takes the most, calls a tie a tie, and names none if no removal would restore any light.
 - Each rating in the report or the picture is worded from the exact growing light of its month or season,
   all day and after noon, with each date counted once.
 - The class is the one that the exact average earns, so rounding never makes it sunnier. An average is
   rounded down to a minute.
-- The rating without an obstacle is worded from the exact growing light of the garden with that one removed.
-- The ranking for the report has each obstacle once, in order of that exact light. Ties keep the file's order.
+- The rating without a line is worded from the exact growing light of the garden with all its pieces
+  removed, along with its first piece's name and number, and its count of pieces.
+- The ranking for the report has each line once, in order of that exact light. Ties go by number.
 - A day's spells are in order, don't overlap, are each as long as they can be, and hold only daylight
   of their own kind. They add up exactly to the sunny and dappled minutes that are counted for `--days`.
 
@@ -101,13 +122,15 @@ The proofs stop at those numbers, those orders and the headline's words. These a
   minutes, every monthly total, the list and the headline with a separate model that casts shadows on
   the ground. Its ten gardens run from pole to pole. The model uses the same formula for the sun's
   declination, which is compared with a more exact formula on every date, and an almanac on six.
-- Reading the garden, including its months in leaf, and reading `--season`.
+- Reading the garden, including its months in leaf, and reading `--season` and `--by-name`.
 - Writing numbers as hours and minutes, wording a rating, shortening or cleaning names, and putting the
   results in the CSV, in the report or on the page. test/ratings.py compares the whole report, and the
   picture's rating, with the model, for the ten gardens and four seasons.
 - Where things are in the finished SVG. test/chart.py checks the compass, the arcs and their colours, the
   hour lines and their labels. test/outlines.py checks, to a pixel, that an outline covers just the sky
   that its obstacle hides, and that its number is on it. test/bars.py checks the bars against the figures.
+- A line's number, colour and months in leaf in the picture, and that `--by-name` leaves the whole output
+  the same if no names are shared. Three more gardens, whose pieces overlap, are compared with the model by name.
 - Whether text fits. test/fit.py measures it with Arial's widths, for names in Latin and Cyrillic letters.
 
 No test renders the SVG, so its colours have only been looked at. In another font or script, a long

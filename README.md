@@ -89,43 +89,49 @@ and colour, and is labelled with its line's number where there's room. The optio
 
 ## What's proved, and what's only tested
 
-The proofs start from the garden as it was read, and take three things as given: the formula for the
-sun's position, whether a shape hides the sun, and the lengths of the months. From there it's proved that:
+The proofs start from the garden as it was read. They take as given the formula for the sun's position,
+whether a shape hides the sun, and the calendar. Below, a **line** is one entry in the list: an obstacle,
+or with `--by-name`, all those of one name. Its **credit** is the light that it's said to take away.
+
+Proved about the minutes:
 - A day's daylight is the minutes in which the sun is above the horizon, on that date and at that latitude.
 - Each of those minutes is counted once, as sunny, dappled or shaded, with its own month's leaves. So
-  the three add up exactly to the daylight, for each day, each month and the year.
-- A minute is shaded only if something other than a bare tree hides the sun.
-- A month's, a season's and the year's totals and credits count each of their days once.
-- Every obstacle belongs to exactly one line. By name, two share a line exactly when they share a name.
-  Otherwise, or if no two share a name, each has its own.
-- Listing by name changes only the lines. The totals, the season's and months' ratings and the spells
-  come from the latitude and the obstacles alone.
-- A line's credit for a day, a month, a season or the year is exactly the difference between that time
-  with its pieces and without them all, and is never negative. Together, a day's credits never come to
-  more light than was lost.
-- The ranking has each line once, in order of the light that removing it would restore, with dappled
-  time counting half. Lines that tie go by number.
-- The headline is worded from the true credits of the season, or else the year. It names the line that
-  takes the most, calls a tie a tie, and names none if no removal would restore any light.
-- Each rating in the report or the picture is worded from the exact growing light of its month or season,
-  all day and after noon, with each date counted once.
+  the three add up exactly to the daylight, for each day, month and season, and for the year.
+- Bare trees alone never make a minute shaded.
+- A day's spells are in order, don't overlap, are each as long as they can be, and hold only daylight
+  of their own kind. They add up exactly to that day's sunny and dappled minutes.
+
+Proved about what takes the light:
+- Every obstacle belongs to exactly one line. With `--by-name`, two share a line exactly when they share
+  a name. Without it, each has its own.
+- `--by-name` doesn't change the spot's totals, its spells, or its months' and season's ratings.
+- A line's credit is exactly the light that removing all its pieces would restore, for a day, a month, a
+  season or the year. It's never negative, and a day's credits never add up to more light than was lost.
+- The headline names the line that takes the most in the season, or else in the year, with dappled time
+  counting half. It calls a tie a tie, and names none if no line's removal would restore any light.
+- Sorting the lines keeps each one once, puts those that take the most light first, and breaks ties by
+  number. The picture's sort counts all daylight, and the report's counts growing light.
+
+Proved about the ratings:
+- A month's or a season's rating comes from its exact growing light, all day and after noon, with each
+  date counted once.
 - The class is the one that the exact average earns, so rounding never makes it sunnier. An average is
   rounded down to a minute.
-- The rating without a line is worded from the exact growing light of the garden with all its pieces
-  removed, along with its first piece's name and number, and its count of pieces.
-- The ranking for the report has each line once, in order of that exact light. Ties go by number.
-- A day's spells are in order, don't overlap, are each as long as they can be, and hold only daylight
-  of their own kind. They add up exactly to the sunny and dappled minutes that are counted for `--days`.
+- A "Without" rating is the one that the garden gets once all that line's pieces are removed. It goes with
+  the first piece's name and number, and the right count of pieces.
 
-The proofs stop at those numbers, those orders and the headline's words. These are only tested:
+The proofs cover working these answers out, and stop before they're printed. These are only tested:
 - The sun's position, which shapes hide it, and the calendar. test/shadows.py compares every day's
   minutes, every monthly total, the list and the headline with a separate model that casts shadows on
   the ground. Its ten gardens run from pole to pole. The model uses the same formula for the sun's
   declination, which is compared with a more exact formula on every date, and an almanac on six.
 - Reading the garden, including its months in leaf, and reading `--season` and `--by-name`.
-- Writing numbers as hours and minutes, wording a rating, shortening or cleaning names, and putting the
-  results in the CSV, in the report or on the page. test/ratings.py compares the whole report, and the
-  picture's rating, with the model, for the ten gardens and four seasons.
+- That the right answers are printed in the right places: that both lists show every line in the sorted
+  order, that each row in the picture has its own figures, that the report's spells are those of the 15th,
+  and that `--days` lists the season's days.
+- Working out "sunny per day", writing numbers as hours and minutes, wording a rating, and shortening or
+  cleaning names. test/ratings.py compares the whole report, and the picture's rating, with the model,
+  for the ten gardens and four seasons.
 - Where things are in the finished SVG. test/chart.py checks the compass, the arcs and their colours, the
   hour lines and their labels. test/outlines.py checks, to a pixel, that an outline covers just the sky
   that its obstacle hides, and that its number is on it. test/bars.py checks the bars against the figures.

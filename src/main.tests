@@ -1,6 +1,6 @@
 // These tests run the real main on a simulated machine.
 import tasks
-import server/scenarios { CommandResult, read_file, run_command, start_command }
+import server/scenarios { CommandResult, read_file, run_command, start_command, write_file }
 import ./reading { words_in }
 
 const london: [u8] = embed "../examples/london.json"
@@ -19,6 +19,26 @@ const hobart = """
      "height": 6},
     \{"type": "tree", "name": "Walnut by the gate, the one that the neighbours own", "at": [4, 4],
      "height": 11, "spread": 10, "crown_base": 2.5, "leaves": "Nov-Apr"}]}
+  """
+
+const conifer_bed = """
+
+  \{
+    "name": "Bed behind a conifer hedge",
+    "latitude": 51.5,
+    "obstacles": [
+      \{"type": "building", "name": "Garage", "corners": [[4, -2], [8, -2], [8, 4], [4, 4]], "height": 3},
+      \{"type": "tree", "name": "Hedge", "at": [-4, -4], "height": 8, "spread": 3, "crown_base": 0, "leaves": "evergreen"},
+      \{"type": "tree", "name": "Hedge", "at": [-3, -4], "height": 8, "spread": 3, "crown_base": 0, "leaves": "evergreen"},
+      \{"type": "tree", "name": "Hedge", "at": [-2, -4], "height": 8, "spread": 3, "crown_base": 0, "leaves": "evergreen"},
+      \{"type": "tree", "name": "Hedge", "at": [-1, -4], "height": 8, "spread": 3, "crown_base": 0, "leaves": "evergreen"},
+      \{"type": "tree", "name": "Hedge", "at": [0, -4], "height": 8, "spread": 3, "crown_base": 0, "leaves": "evergreen"},
+      \{"type": "tree", "name": "Hedge", "at": [1, -4], "height": 8, "spread": 3, "crown_base": 0, "leaves": "evergreen"},
+      \{"type": "tree", "name": "Hedge", "at": [2, -4], "height": 8, "spread": 3, "crown_base": 0, "leaves": "evergreen"},
+      \{"type": "tree", "name": "Hedge", "at": [3, -4], "height": 8, "spread": 3, "crown_base": 0, "leaves": "evergreen"}
+    ]
+  }
+
   """
 
 const back_yard = """
@@ -147,6 +167,41 @@ test "a garden that comes by standard input isn't overwritten either" with scena
     result = run_command("- -o equator.json", input: equator)
     expect read_file("equator.json") == equator
     expect result.exit_code == 3
+  })
+}
+
+test "a garden isn't overwritten by another garden's picture, and can still be used"
+    with scenarios {
+  report = """
+    Bed behind a conifer hedge
+    Season: part sun, 4:32 a day, 3:20 after noon
+    Apr: part shade, 3:17 a day, 2:36 after noon
+      sunny 08:37-09:14 15:10-18:51
+    May: part sun, 5:12 a day, 3:50 after noon
+      sunny 08:17-09:39 14:42-19:42
+    Jun: full sun, 6:29 a day, 4:34 after noon
+      sunny 08:00-09:58 14:18-20:11
+    Jul: part sun, 5:50 a day, 4:11 after noon
+      sunny 08:08-09:49 14:30-19:59
+    Aug: part shade, 3:53 a day, 3:03 after noon
+      sunny 08:35-09:24 14:59-19:13
+    Sep: part shade, 2:28 a day, 1:44 after noon
+      sunny 08:18-09:01 15:24-18:15
+    Without Hedge (2), 8 pieces: full sun, 9:52 a day, 6:11 after noon
+    Without Garage (1): full sun, 7:02 a day, 3:20 after noon
+
+    """
+
+  (read_from, input) =
+    each<(Text, Text)>(("other.json", ""), ("-", conifer_bed.replace("51.5", "40")))
+  with_tool(() => {
+    write_file("other.json", `{"name": "Lawn", "latitude": 40}`)
+    write_file("g.json", conifer_bed)
+    expect run_command("{read_from} -o g.json", input: input)
+      == failure(3, `"g.json" looks like a garden, so it wasn't replaced`)
+    expect read_file("g.json") == conifer_bed
+    expect run_command("g.json --report --by-name --season Apr-Sep")
+      == CommandResult { stdout: report }
   })
 }
 

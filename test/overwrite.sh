@@ -37,4 +37,20 @@ do
   grep -q '^<svg ' other
 done
 
+# A garden that's saved during a long run is kept too. This wood takes several seconds.
+python3 - > wood.json << 'END'
+import json
+tree = {"type": "tree", "name": "Fir", "height": 9, "spread": 4, "leaves": "never"}
+print(json.dumps({"latitude": 45, "obstacles": [{**tree, "at": [n, 20]} for n in range(2500)]}))
+END
+"$PROGRAM" wood.json --days -o late.json 2> err &
+sleep 0.5
+cat "$london" > late.json
+code=0
+wait $! || code=$?
+if [ "$code" != 3 ] || ! cmp -s late.json "$london"; then
+  echo "not refused: a garden that was saved during the run"
+  status=1
+fi
+
 exit $status

@@ -22,6 +22,7 @@
 11. `--by-name` never changes the light that the spot gets: its monthly figures, its season's and months'
     ratings, and its spells.
 12. Where no two obstacles share a name, `--by-name` changes no answer.
+13. Saving never destroys a garden, whichever garden was read.
 
 ## Other rules
 - Daylight is the minutes in which the sun's centre is above a level horizon, with no refraction.
@@ -49,5 +50,6 @@
 - If the sun never rises in a season, the picture says so, and doesn't call the spot sunny.
 - A rating's "after noon" is averaged over the same days as the whole, and is rounded down by itself.
 - In the report, a control character is one of Unicode's: U+0000 to U+001F, and U+007F to U+009F.
-- `--out` replaces its file all at once. It's refused if that file holds the very garden that was read,
-  whether by name or from standard input.
+- `--out` replaces its file all at once. It looks for a garden there before the work, and again just before
+  saving. White space is Unicode's, and a file with a byte-order mark may be UTF-16 or UTF-32. A file that
+  can't be read isn't replaced, and nor is an earlier report on a garden whose name begins with `{`.

@@ -14,6 +14,10 @@ rates the spot as plants are labelled, for a growing season.
 A garden of `-` is read from standard input. The exit code is 1 for a mistake in the garden, 2 for a
 wrong option or a file that can't be read, and 3 if the result can't be saved.
 
+`-o` never replaces a garden. If it names an ordinary file that begins with `{`, ignoring white space and a
+byte-order mark, that's left untouched and the exit code is 3, even if the garden has mistakes in it. Earlier
+pictures, tables and other files are replaced.
+
 ## Describing a garden
 
 ```json

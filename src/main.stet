@@ -4,10 +4,18 @@ import json
 import scan
 import system
 import ./calendar { Season, whole_year }
+import ./encoding { byte_order_mark, max_char_bytes }
 import ./garden { BadObstacle, Garden }
 import ./page
 import ./report
 import ./year
+
+// A file is only replaced if the last look at it found no garden, and nothing else changes a file.
+claim before io.save_or_print(out, _) {
+  if out is some(path) { last looks_like_garden(path) returned false }
+}
+
+claim never uses files except [files.read, io.save_or_print]
 
 // Draws the sun's paths over one spot in a garden, as SVG.
 data Options {
@@ -44,22 +52,35 @@ fn describe(error: json.Error, source: [u8]) -> Text {
   "line {scan.position(source.utf8_lossy(), offset).line}: {error}"
 }
 
-// A garden that's piped in has no path to compare, so its file is known by what it holds.
-fn overwrites_garden(out: cli.File?, source: [u8]) -> Bool {
-  out is some(file)
-    and io.stat(file.path()) is some(stat)
-    and stat.kind is :file
-    and stat.size == source.size
-    and io.read(file.path()) == source
+// Whether it's an ordinary file that begins with a brace, after any white space or byte-order mark.
+// A garden in UTF-16 can't be read, but it's still somebody's survey.
+fn looks_like_garden(path: Path) -> Bool {
+  // Reading a pipe or a terminal would wait, and take what's meant for someone else.
+  if not (io.stat(path) is some(stat) and stat.kind is :file and stat.size > 0) { return false }
+
+  var file = io.reader(path)
+  _ = file.fill(max_char_bytes)
+  saved_as = encoding.detect(file.buffered())
+  while saved_as.first_char(file.buffered()) is some((next, size)) {
+    if not next.is_space() and next != byte_order_mark { return next == '{' }
+    file.skip(size)
+    _ = file.fill(max_char_bytes)
+  }
+
+  false
+}
+
+fn refuse_garden(out: Path) {
+  if looks_like_garden(out) catch e { fail Failure.write_failed("{e}") } {
+    fail Failure.write_failed("\"{out.display()}\" looks like a garden, so it wasn't replaced")
+  }
 }
 
 fn run(options: Options) {
-  source = read_source(options.garden)
-  var plan = read_garden(source)
+  var plan = read_garden(read_source(options.garden))
   if options.by_name { plan = plan.by_name() }
-  if overwrites_garden(options.out, source) catch e { fail Failure.write_failed("{e}") } {
-    fail Failure.write_failed("--out is the garden file itself, or a copy of it")
-  }
+  out = options.out?.path()
+  if out is some(path) { refuse_garden(path) }
 
   output = if options.report {
     report.write(plan, options.season else whole_year)
@@ -69,9 +90,9 @@ fn run(options: Options) {
     page.draw(plan, year.survey_year(plan), options.season)
   }
 
-  io.save_or_print(options.out?.path(), add => add(output)) catch e {
-    fail Failure.write_failed("{e}")
-  }
+  // The work can take minutes, and a garden may have been saved there meanwhile.
+  if out is some(path) { refuse_garden(path) }
+  io.save_or_print(out, add => add(output)) catch e { fail Failure.write_failed("{e}") }
 }
 
 fn complain(exit_code: u8, message: Str) -> u8 {

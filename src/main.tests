@@ -159,7 +159,7 @@ test "a file that can't be read or written is reported, and the garden is never 
     expect run_command("x") == failure(2, `"x": no such file or folder`)
     expect run_command("equator.json -o x/y") == failure(3, `"x/y": no such file or folder`)
     expect run_command("equator.json -o ./equator.json")
-      == failure(3, "--out is the garden file itself, or a copy of it")
+      == failure(3, `"./equator.json" looks like a garden, so it wasn't replaced`)
     expect read_file("equator.json") == equator
   })
 }

@@ -1,5 +1,5 @@
 #!/bin/sh
-# However the garden gets to the program, and whatever --out calls it, it's never overwritten.
+# However a garden gets to the program, and whatever --out calls it, no garden is overwritten.
 set -eu
 
 london="$(dirname "$0")/../examples/london.json"
@@ -12,7 +12,8 @@ for way in \
   '"$PROGRAM" - "$@" <> garden.json' \
   '"$PROGRAM" /dev/stdin "$@" < garden.json' \
   'cat garden.json | "$PROGRAM" - "$@"' \
-  'cat garden.json | "$PROGRAM" /dev/stdin "$@"'
+  'cat garden.json | "$PROGRAM" /dev/stdin "$@"' \
+  'sed s/51.5/40/ garden.json | "$PROGRAM" - "$@"'
 do
   for out in garden.json "$PWD/garden.json" soft.json hard.json; do
     for format in "" --days --report; do
@@ -30,12 +31,19 @@ do
     done
   done
 
-  # Any other file is replaced, even one of the garden's size.
+  # A file that doesn't begin with a brace is replaced, even one of the garden's size.
   cat "$london" > garden.json
-  tr 5 6 < garden.json > other
+  tr '{' '[' < garden.json > other
   sh -c "$way" sh -o other
   grep -q '^<svg ' other
 done
+
+# A pipe is written to without being read.
+mkfifo pipe
+timeout 60 cat pipe > piped &
+timeout 60 "$PROGRAM" "$london" -o pipe
+wait $!
+grep -q '^<svg ' piped
 
 # A garden that's saved during a long run is kept too. This wood takes several seconds.
 python3 - > wood.json << 'END'

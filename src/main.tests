@@ -741,3 +741,51 @@ test "by name, a mistake is still reported with the piece's own number" with sce
       == failure(1, "obstacle 4 (Fence): its two ends are the same point")
   })
 }
+
+test "a garden on a map grid that has no spot is refused" with scenarios {
+  input = """
+    \{"name": "The herb bed at Elm Row", "latitude": 51.5, "obstacles": [
+      \{"type": "building", "name": "House", "height": 7.5,
+       "corners": [[529999, 180015], [530010, 180015], [530010, 180023], [529999, 180023]]},
+      \{"type": "building", "name": "Studio", "height": 3.2,
+       "corners": [[530007.5, 179999.5], [530012, 179999.5], [530012, 180003.5], [530007.5, 180003.5]]},
+      \{"type": "wall", "name": "West fence", "from": [530000, 180000], "to": [530000, 180015],
+       "height": 1.8},
+      \{"type": "wall", "name": "Brick wall", "from": [530012.5, 180000], "to": [530012.5, 180015],
+       "height": 2.4},
+      \{"type": "tree", "name": "Oak", "at": [529999, 179998], "height": 14, "spread": 10,
+       "crown_base": 3, "leaves": "May-Oct"},
+      \{"type": "tree", "name": "Birch", "at": [530013.5, 180006], "height": 10, "spread": 4,
+       "leaves": "Apr-Oct"},
+      \{"type": "tree", "name": "Holly", "at": [529998.5, 180009.5], "height": 5, "spread": 2.6,
+       "crown_base": 0.5, "leaves": "evergreen"}]}
+    """
+
+  with_spot = input.replace(`"obstacles"`, `"spot": [530005, 180009], "obstacles"`)
+  with_tool(() => {
+    command = "- --report --season Apr-Sep"
+    expect run_command(command, input: input)
+      == failure(1, "spot is needed, since no obstacle comes within 1,000 m of [0, 0]")
+    expect run_command(command, input: with_spot) == run_command(command, input: london)
+  })
+}
+
+test "a spot that's written is trusted, however far it is from the obstacles" with scenarios {
+  input = """
+    \{"name": "Valley", "latitude": 47, "spot": [0, 0], "obstacles": [
+      \{"type": "wall", "name": "Ridge", "from": [-2000, -1500], "to": [2500, -1500], "height": 700}]}
+    """
+
+  expected = """
+    Valley
+    Season: part sun, 4:53 a day, 2:26 after noon
+    Dec: low light, 0:00 a day, 0:00 after noon
+      sunny 16:02-16:10
+    Mar: full sun, 9:46 a day, 4:53 after noon
+      sunny 06:09-17:51
+    Without Ridge (1): full sun, 7:45 a day, 3:52 after noon
+
+    """
+
+  prints(`- --report --season "Dec, Mar"`, input, expected)
+}

@@ -194,3 +194,66 @@ type GridCorners = List<(GridLine, GridLine)> where 3 <= it.size <= 10
 test "any building is refused just if its sides cross" (corners: GridCorners) {
   expect_refused_just_if_crossed(corners.map(((east, north)) => (Int(east), Int(north))))
 }
+
+// An obstacle whose nearest point is this many millimetres from 1,000 m away. Its size and its turn
+// around [0, 0] shouldn't matter.
+data Distant { form: Form, beyond: Millimetres, size: Decimetres, turn: Turn }
+
+type Form = tree | wall_across | wall_outward | wall_inward | building
+type Millimetres = Int where -2 <= it <= 2
+type Decimetres = Int where 1 <= it <= 100_000
+
+// Each is an exact decimal, so a turn keeps a distance exact as it's written.
+table Turn     | cosine: F64 | sine: F64 {
+  none_at_all  | 1.0         | 0.0
+  quarter      | 0.0         | 1.0
+  three_fifths | 0.6         | -0.8
+  far_round    | -0.28       | 0.96
+  farther      | -0.352      | -0.936
+}
+
+fn Distant.place(self, aside: F64, behind: F64) -> Text {
+  ahead = 1000.0 + F64(@beyond) / 1000.0 + behind
+  east = ahead * @turn.cosine - aside * @turn.sine
+  north = ahead * @turn.sine + aside * @turn.cosine
+  "[{east.to_fixed(6)}, {north.to_fixed(6)}]"
+}
+
+fn Distant.entry(self) -> Text {
+  size = F64(@size) / 10.0
+  (near, far) = (@place(0.0, 0.0), @place(0.0, size))
+  (left, right) = (@place(-0.1, 0.0), @place(size, 0.0))
+  fields = match @form {
+    :tree => "\"tree\", \"at\": {near}, \"spread\": {size}, \"leaves\": \"never\""
+    :wall_across => "\"wall\", \"from\": {left}, \"to\": {right}"
+    :wall_outward => "\"wall\", \"from\": {near}, \"to\": {far}"
+    :wall_inward => "\"wall\", \"from\": {far}, \"to\": {near}"
+    :building => "\"building\", \"corners\": [{left}, {far}, {right}]"
+  }
+
+  "\{\"name\": \"Far\", \"height\": {size}, \"type\": {fields}}"
+}
+
+fn expect_spot_needed_just_if_far(obstacles: [Distant]) {
+  rest = `"latitude": 50, "obstacles": [` + obstacles.map(it => it.entry()).join(", ") + "]}"
+  written = read(`{"spot": [0, 0], ` + rest)
+  is_far = not obstacles.is_empty() and obstacles.all(obstacle => obstacle.beyond > 0)
+  if is_far { expect read("\{" + rest) fails _ } else { expect read("\{" + rest) == written }
+}
+
+type FewDistant = List<Distant> where it.size <= 4
+
+test "spot is needed just if there are obstacles, and none is within 1,000 m" (all: FewDistant) {
+  expect_spot_needed_just_if_far(all)
+}
+
+test "exactly 1,000 m is within, whatever the rounding, and a millimetre more isn't" {
+  (form, turn, beyond) = (each(Form.all), each(Turn.all), each(0, 1))
+  for size in 1..=100 {
+    expect_spot_needed_just_if_far([Distant { form, beyond, size, turn }])
+  }
+}
+
+test "a spot of null isn't a spot that's left out" {
+  expect read(`{"latitude": 0, "spot": null}`) fails json.Error { path: "spot", .. }
+}

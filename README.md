@@ -34,7 +34,10 @@ pictures, tables and other files are replaced.
 ```
 
 - Lengths are in metres, and a position is `[east, north]` from any origin, by true north.
-- `latitude` is negative south of the equator. `spot` is `[0, 0]` if it's left out.
+- `latitude` is negative south of the equator.
+- `spot` is `[0, 0]` if it's left out. But then, if there are obstacles and none comes within 1,000 m of it, the
+  garden is refused. That's measured on the ground, to the nearest point of a wall or a side, or to a tree's
+  `at`. A `spot` that's written, even `[0, 0]`, is trusted.
 - The ground is level, and the spot is on it. A building has a flat top, and its corners go in order.
 - A tree's crown is an ellipsoid, `spread` wide, from `crown_base` up to `height`. If `crown_base` is
   left out, it's a third of the height. The trunk casts no shade.

@@ -72,6 +72,9 @@ pub table Problem    | message: Str {
 // Obstacles are numbered from 1, in the file's order.
 pub data BadObstacle { number: Int, name: Text, problem: Problem }
 
+// The spot was left out, and [0, 0] is too far from the obstacles to have been meant.
+pub data SpotNeeded {}
+
 // Lengths run from a millimetre to once around the Earth, which keeps the geometry within what
 // floats can hold, and leaves room for map grid coordinates.
 const around_earth = 40_000_000.0
@@ -83,12 +86,14 @@ type Name = Text where not it.is_blank(), "can't be blank"
 type Position = [Coordinate; 2]
 type Corners = List<Position> where it.size >= 3, "needs at least 3 corners"
 
-data GardenFile is Json {
+data GardenFile {
   name: Name = "Sun paths",
   latitude: Latitude,
-  spot: Position = [0.0, 0.0],
+  spot: Position?,
   obstacles: List<Entry> = [],
 }
+
+GardenFile is Json { null_is_none = false }
 
 type Entry = wall(Wall) | building(Building) | tree(Tree)
 
@@ -108,17 +113,25 @@ data Tree {
 
 pub fn read(source: [u8]) -> Garden {
   file = json.decode_strict<GardenFile>(source, accepts_non_finite: false)
+  spot: Position = file.spot else [0.0, 0.0]
   var obstacles = List<Obstacle>()
   for index, entry in file.obstacles {
-    obstacle = entry.obstacle(file.spot) catch problem {
+    obstacle = entry.obstacle(spot) catch problem {
       fail BadObstacle { number: index + 1, name: entry.name(), problem }
     }
 
     obstacles.push(obstacle)
   }
 
+  if file.spot is none and not obstacles.is_empty() and not obstacles.any(is_nearby) {
+    fail SpotNeeded {}
+  }
+
   Garden(file.name, file.latitude, obstacles)
 }
+
+// Exactly 1,000 m is within, though rounding can make it seem a little more.
+fn is_nearby(obstacle: Obstacle) -> Bool { obstacle.shape.is_nearer_than(1000.0 + 1e-7) }
 
 fn Entry.name(self) -> Str {
   match self {

@@ -238,7 +238,11 @@ fn expect_spot_needed_just_if_far(obstacles: [Distant]) {
   rest = `"latitude": 50, "obstacles": [` + obstacles.map(it => it.entry()).join(", ") + "]}"
   written = read(`{"spot": [0, 0], ` + rest)
   is_far = not obstacles.is_empty() and obstacles.all(obstacle => obstacle.beyond > 0)
-  if is_far { expect read("\{" + rest) fails _ } else { expect read("\{" + rest) == written }
+  if is_far {
+    expect read("\{" + rest) fails SpotNeeded {}
+  } else {
+    expect read("\{" + rest) == written
+  }
 }
 
 type FewDistant = List<Distant> where it.size <= 4

@@ -5,7 +5,7 @@ import scan
 import system
 import ./calendar { Season, whole_year }
 import ./encoding { byte_order_mark, max_char_bytes }
-import ./garden { BadObstacle, Garden }
+import ./garden { BadObstacle, Garden, SpotNeeded }
 import ./page
 import ./report
 import ./year
@@ -42,6 +42,7 @@ fn read_garden(source: [u8]) -> Garden {
   garden.read(source) catch e {
     fail Failure.bad_garden(match e {
       BadObstacle(bad) => "obstacle {bad.number} ({bad.name}): {bad.problem.message}"
+      SpotNeeded(_) => "spot is needed, since no obstacle comes within 1,000 m of [0, 0]"
       json.Error(error) => describe(error, source)
     })
   }

@@ -24,6 +24,14 @@ pub fn Shape.hides(self, sun: Vector) -> Bool {
   }
 }
 
+// This is measured on the ground, to the nearest point of a panel or to a tree's trunk.
+pub fn Shape.is_nearer_than(self, metres: F64) -> Bool {
+  match self {
+    :panels(panels) => panels.any(panel => panel.distance() < metres)
+    :crown(crown) => crown.centre.east.hypot(crown.centre.north) < metres
+  }
+}
+
 // Positive if `b` is anticlockwise from `a`, as seen from above the spot.
 fn cross(a: Point, b: Point) -> F64 { a.east * b.north - a.north * b.east }
 

@@ -789,3 +789,17 @@ test "a spot that's written is trusted, however far it is from the obstacles" wi
 
   prints(`- --report --season "Dec, Mar"`, input, expected)
 }
+
+test "a mistake in Brick wall is reported as obstacle 4's" with scenarios {
+  with_tool(() => {
+    expect run_command("- --report", input: london.replace(`"height": 2.4`, `"height": 0`))
+      == failure(1, "line 9: obstacle 4 (Brick wall): height must be from 0.001 m to 40,000 km")
+  })
+}
+
+test "an unknown field is named, and its line is given once" with scenarios {
+  with_tool(() => {
+    expect run_command("- --report", input: `{"latitude":51,"longitude":2}`)
+      == failure(1, "line 1: longitude isn't allowed here")
+  })
+}

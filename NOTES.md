@@ -4,6 +4,9 @@
 - With `--by-name`, is a line's "light combined" what removing all its pieces together would restore?
   It's taken to be, since "Without Fence" has to be true of the garden without the fence (rules 3 and 8).
   Where pieces hide the same sky, as in a hedge, that's more than their separate figures add up to.
+- Should a syntax error give its line just once? No message is to give its line twice, but those for broken
+  JSON are to be kept. They're kept word for word, so some read
+  `line 2: must be JSON, but has a syntax error at line 2, column 1`.
 
 ## Rules that must always hold
 1. Sunny, dappled and shaded minutes add up exactly to each day's daylight.
@@ -23,6 +26,7 @@
     ratings, and its spells.
 12. Where no two obstacles share a name, `--by-name` changes no answer.
 13. Saving never destroys a garden, whichever garden was read.
+14. An obstacle has the same number in a message as in the list without `--by-name`.
 
 ## Other rules
 - Daylight is the minutes in which the sun's centre is above a level horizon, with no refraction.
@@ -32,6 +36,9 @@
 - A garden is refused if it has an unknown field, a blank name, a wall with no length, a wall or a side
   within 1 mm of the spot, a building that contains the spot or whose sides cross, or a crown whose
   base isn't below its top. The spot may be under a tree.
+- Only the first mistake found is reported. One in a position says where, as in `corners (corner 3, north)`.
+  An impossible shape or unknown `leaves` has no line number, and broken JSON has no obstacle's number.
+  An unknown field is in quotes unless it's a plain word, and is cut short at 100 bytes.
 - A building's sides may touch, so one outline can double back to leave out a courtyard. They count as
   crossing if they cross at a corner, or go around the same ground twice.
 - Obstacles that tie for the most light are reported as a tie. Two are named, and of more, the first.

@@ -43,6 +43,10 @@ pictures, tables and other files are replaced.
   left out, it's a third of the height. The trunk casts no shade.
 - `leaves` is months such as `"May-Oct"`, `"Oct-Apr"` or `"Jan, Jun-Aug"`, or `"evergreen"` or `"never"`.
 
+A mistake in an obstacle is reported with its number in the file, counting from 1, and its name if it has one:
+
+    sunpaths: line 9: obstacle 4 (Brick wall): height must be from 0.001 m to 40,000 km
+
 ## Reading the picture
 
 The centre of the chart is straight overhead and the rim is the horizon, with north at the top and

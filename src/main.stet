@@ -1,11 +1,11 @@
 import cli
 import io
 import json
-import scan
 import system
 import ./calendar { Season, whole_year }
 import ./encoding { byte_order_mark, max_char_bytes }
 import ./garden { BadObstacle, Garden, SpotNeeded }
+import ./mistakes
 import ./page
 import ./report
 import ./year
@@ -41,16 +41,11 @@ fn read_source(file: cli.FileOrDash) -> List<u8> {
 fn read_garden(source: [u8]) -> Garden {
   garden.read(source) catch e {
     fail Failure.bad_garden(match e {
-      BadObstacle(bad) => "obstacle {bad.number} ({bad.name}): {bad.problem.message}"
+      BadObstacle(bad) => "{mistakes.obstacle_title(bad.number, bad.name)}: {bad.problem.message}"
       SpotNeeded(_) => "spot is needed, since no obstacle comes within 1,000 m of [0, 0]"
-      json.Error(error) => describe(error, source)
+      json.Error(error) => mistakes.describe(error, source)
     })
   }
-}
-
-fn describe(error: json.Error, source: [u8]) -> Text {
-  offset = error.offset else return "{error}"
-  "line {scan.position(source.utf8_lossy(), offset).line}: {error}"
 }
 
 // Whether it's an ordinary file that begins with a brace, after any white space or byte-order mark.

@@ -148,7 +148,7 @@ test "a bad garden exits with 1, says where it's wrong and saves nothing" with s
       `obstacle 2 (Teak): leaves must be months such as "May-Oct", or "evergreen", or "never"`,
     )
     expect run_command("- -o result", input: equator.replace(`"height": 2`, `"height": -2`))
-      == failure(1, `line 3: "obstacles[1].height": must be from 0.001 m to 40,000 km`)
+      == failure(1, "line 3: obstacle 2 (Teak): height must be from 0.001 m to 40,000 km")
     expect read_file("result") is none
   })
 }
@@ -274,7 +274,7 @@ test "a damaged garden is read or refused, with no panic or hang" (position: u16
   if new_byte is some(byte) { input[index] = byte } else { input.truncate(index) }
   _ = tasks.isolated(
     limits: tasks.Limits { cpu: :total(1s), memory: 1 << 28 },
-    () => garden.read(input).obstacles.size catch _ { 0 },
+    () => read_garden(input).obstacles.size catch _ { 0 },
   )
 }
 

@@ -944,3 +944,25 @@ test "broken JSON and mistakes outside the obstacles are told in the library's w
 
   expect_refused(input, message)
 }
+
+test "by name, a hedge doesn't crowd a wall's number off the chart" with scenarios {
+  hedge = List.filled_by(31, step => {
+    """
+      \{"type": "tree", "name": "Hedge", "at": [{F64(step) / 2.0 - 7.5}, -8], "height": 2,
+       "spread": 1, "crown_base": 0, "leaves": "Apr-Oct"}
+      """
+  })
+
+  input = """
+    \{"latitude": 51.5, "obstacles": [
+      \{"type": "wall", "name": "Wall", "from": [-1, -12], "to": [1, -12], "height": 4},
+      {hedge.join(",")}]}
+    """
+
+  with_tool(() => {
+    // The list has the numbers too, and comes after the monthly bars.
+    words = words_in(run_command("- --by-name", input: input).stdout)
+    on_chart = words[..words.find("80°") else panic("the chart's last label")]
+    expect on_chart.has("1") and on_chart.has("2")
+  })
+}

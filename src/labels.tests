@@ -121,3 +121,67 @@ test "a lone obstacle gets its number wherever it is, and no hour or month loses
   place = direction(F64(bearing) / 10.0, F64(altitude + 1) / 40.0)
   expect_room_for_speck(F64(latitude) / 20.0 - 90.0, place)
 }
+
+type Few = Int where 0 <= it < 4
+
+data Piece { name: Few, site: Few }
+
+type Pieces = List<Piece> where it.size <= 10
+
+// The sites are in a row in the northern sky, clear of the hours and months.
+fn Piece.tree(self, degrees_apart: F64, radius: F64) -> Obstacle {
+  centre = direction(degrees_apart * (F64(@site) - 1.5), 50.0).times(100.0)
+  shape = Shape.crown(Crown { centre, radius, half_height: radius })
+  Obstacle { name: "Line {@name}", kind: :tree([]), shape }
+}
+
+fn in_some_order(garden: Garden, keys: [u8; 4]) -> List<Int> {
+  List.filled_by(garden.lines.count(), line => line).sorted_by(line => keys[line])
+}
+
+// These are specks, so each site has room for just one number.
+test "in the list's order, each line takes its first free site, and then each takes the rest" (
+  pieces: Pieces,
+  keys: [u8; 4],
+) {
+  garden = Garden("", 50.0, pieces.map(piece => piece.tree(40.0, 0.01))).by_name()
+  ranked = in_some_order(garden, keys)
+  var number_at = Map<Int, Int>()
+  for is_first_round in [true, false] {
+    for line in ranked {
+      for index in garden.lines.pieces[line] {
+        if number_at.has(pieces[index].site) { continue }
+        number_at[pieces[index].site] = garden.lines.number(line)
+        if is_first_round { break }
+      }
+    }
+  }
+
+  drawn = draw(garden, ranked).text()
+  expect drawn.count("class='badge ") == number_at.size
+  for site, number in number_at {
+    place = pixel(direction(40.0 * (F64(site) - 1.5), 50.0))
+    expect drawn.contains(svg.badge("deciduous", place, number).text())
+  }
+}
+
+fn numbers_on(garden: Garden, ranked: [Int]) -> Set<Int> {
+  Set.of(words_in(draw(garden, ranked).text()).filter_map(word => word.to_int()))
+}
+
+test "more pieces for a line that has its number never cost another line its own" (
+  pieces: Pieces,
+  more: Pieces,
+  keys: [u8; 4],
+  size: Few,
+) {
+  trees = (pieces + more).map(piece => piece.tree(6.0, F64(3 * size + 1)))
+  before = Garden("", 50.0, copy trees[..pieces.size]).by_name()
+  ranked = in_some_order(before, keys)
+  numbers = numbers_on(before, ranked)
+  extra = trees[pieces.size..].filter(tree => {
+    numbers.any(number => trees[number - 1].name == tree.name)
+  })
+
+  expect numbers_on(Garden("", 50.0, before.obstacles + extra).by_name(), ranked) == numbers
+}

@@ -45,9 +45,9 @@
   The headline gives no obstacle's number.
 - An obstacle's light is rounded down to a minute, and "sunny per day" to the nearest. Totals are exact.
 - Obstacles are numbered in the file's order, and may share a name. The list has all their lines. On
-  the chart, they get their numbers in the list's order, and a line's pieces in the file's. An hour's or
-  a month's label moves to make room if it can. An obstacle that still has no room goes without a
-  number, but keeps its name as a tooltip.
+  the chart, they get their numbers in the list's order, and a line's pieces in the file's, but each line
+  gets one before any gets a second. An hour's or a month's label moves to make room if it can. An
+  obstacle that still has no room goes without a number, but keeps its name as a tooltip.
 - Names are matched whole, before they're shortened or cleaned, so two lines may look alike.
 - Trees have the same months in leaf however those are written, so `evergreen` matches `Jan-Dec`.
 - On the chart, a number's centre is within its own outline.

@@ -95,8 +95,9 @@ as a hedge's trees do, that's more than their separate figures add up to. The he
 
 A line has its first piece's number and colour, and other obstacles keep their numbers. It shows months
 in leaf only if all its pieces are trees with the same months. On the chart, each piece keeps its outline
-and colour, and is labelled with its line's number where there's room. The option changes nothing in
-`--days`, and a mistake in the garden is still reported with the piece's own number.
+and colour, and is labelled with its line's number where there's room. In the list's order, each line gets
+one number, on the first of its pieces that has room, before any gets a second. The option changes nothing
+in `--days`, and a mistake in the garden is still reported with the piece's own number.
 
 ## What's proved, and what's only tested
 

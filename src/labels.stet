@@ -58,7 +58,8 @@ fn Labels.write(edit self, class: Str, words: Str, places: [Pixel]) {
 }
 
 // Takes the first place at which only words are in the way, if they all have somewhere else to go.
-fn Labels.squeeze_in(edit self, label: Label) {
+// Returns false if there's no such place.
+fn Labels.squeeze_in(edit self, label: Label) -> Bool {
   for centre in label.places {
     area = label.area_at(centre)
     if @placed.any(other => other.area.overlaps(area) and other.label.face is :badge(_, _)) {
@@ -69,13 +70,27 @@ fn Labels.squeeze_in(edit self, label: Label) {
     rearranged.placed.push(Placed { label, area })
     if @placed.all(other => not other.area.overlaps(area) or rearranged.add(other.label)) {
       @placed = rearranged.placed
-      return
+      return true
     }
   }
+
+  false
 }
 
-// Each piece gets its line's number. Lines go in the order of `ranked`, so a crowd only loses the
-// least important.
+// Puts its line's number on an obstacle. Returns false if there's no room.
+fn Labels.number_piece(edit self, garden: Garden, index: Int) -> Bool {
+  obstacle = garden.obstacles[index]
+  number = garden.lines.number(garden.lines.line_of[index])
+  badge = Label {
+    face: :badge(sky_chart.colour_class(obstacle.kind), number),
+    places: badge_places(obstacle.shape),
+  }
+
+  @add(badge) or @squeeze_in(badge)
+}
+
+// Each piece gets its line's number. Lines go in the order of `ranked`, and each gets one number
+// before any gets a second, so a crowd only loses the least important.
 pub fn draw(garden: Garden, ranked: [Int]) -> Html {
   var labels = Labels {}
   for degrees in 0..360 by 30 {
@@ -95,17 +110,15 @@ pub fn draw(garden: Garden, ranked: [Int]) -> Html {
     labels.write("month", month.short_title(), month_places(garden.latitude, month))
   }
 
+  var repeats = List<Int>()
   for line in ranked {
+    var has_number = false
     for index in garden.lines.pieces[line] {
-      obstacle = garden.obstacles[index]
-      badge = Label {
-        face: :badge(sky_chart.colour_class(obstacle.kind), garden.lines.number(line)),
-        places: badge_places(obstacle.shape),
-      }
-
-      if not labels.add(badge) { labels.squeeze_in(badge) }
+      if has_number { repeats.push(index) } else { has_number = labels.number_piece(garden, index) }
     }
   }
+
+  for index in repeats { _ = labels.number_piece(garden, index) }
 
   // The altitudes go toward the pole, where the sun seldom is.
   bearing = if garden.latitude < 0.0 { 180.0 } else { 0.0 }

@@ -966,3 +966,33 @@ test "by name, a hedge doesn't crowd a wall's number off the chart" with scenari
     expect on_chart.has("1") and on_chart.has("2")
   })
 }
+
+fn sail(crown_base: Str) -> Text {
+  """
+    \{"name": "Sail", "latitude": 40, "obstacles": [
+      \{"type": "tree", "name": "Canopy", "at": [0, -2], "height": 3, "spread": 6,
+       "crown_base": {crown_base}, "leaves": "evergreen"}]}
+    """
+}
+
+test "a crown that's too thin to be measured is refused" with scenarios {
+  with_tool(() => {
+    expect run_command("- --days --season Jun", input: sail("2.9999999999999996")) == failure(
+      1,
+      "obstacle 1 (Canopy): crown_base must be below its height by at least half a millimetre (0.0005 m)",
+    )
+  })
+}
+
+test "a crown that's a millimetre deep shades June 15 for 358 minutes" with scenarios {
+  expected = """
+    Sail
+    Season: full sun, 6:53 a day, 3:26 after noon
+    Jun: full sun, 6:53 a day, 3:26 after noon
+      sunny 04:35-09:01 14:59-19:25
+    Without Canopy (1): full sun, 12:51 a day, 6:25 after noon
+
+    """
+
+  prints("- --report --season Jun", sail("2.999"), expected)
+}

@@ -261,3 +261,66 @@ test "exactly 1,000 m is within, whatever the rounding, and a millimetre more is
 test "a spot of null isn't a spot that's left out" {
   expect read(`{"latitude": 0, "spot": null}`) fails json.Error { path: "spot", .. }
 }
+
+// An evergreen that's as wide as it's high, and stands to the south of the spot.
+fn canopy(height: F64, crown_base: Str) -> Obstacle {
+  source = """
+    \{"latitude": 40, "spot": [0, 0], "obstacles": [
+      \{"type": "tree", "name": "T", "at": [0, {-height / 3.0}], "height": {height},
+       "spread": {height}, "crown_base": {crown_base}, "leaves": "evergreen"}]}
+    """
+
+  read(source).obstacles[0]
+}
+
+// A crown's shadow on the ground is an ellipse, which stays easy to measure however thin the crown.
+fn canopy_shades_spot(height: F64, base: F64, toward: Vector) -> Bool {
+  level = toward.east.hypot(toward.north)
+  stretch = level / toward.up
+  along = -height / 3.0 * toward.north / level - stretch * (base + height) / 2.0
+  aside = height / 3.0 * toward.east / level
+  half_length = (height / 2.0).hypot(stretch * (height - base) / 2.0)
+  (along / half_length).hypot(aside / (height / 2.0)) < 1.0
+}
+
+type HeightInMillimetres = Int where 1 <= it <= 40_000_000_000
+
+test "a crown of any depth is either refused or casts the right shade" (size: HeightInMillimetres) {
+  height = F64(size) / 1000.0
+  suns = sun.daylight(40.0, calendar.Date { month: :jun, day: 15 })
+  for halvings in 0..=53 {
+    base = height - height * 0.5.powi(halvings)
+    crown = canopy(height, "{base}") catch BadObstacle { problem: :crown_too_high, .. } { continue }
+    expect suns.count(toward => crown.shape.hides(toward))
+      == suns.count(toward => canopy_shades_spot(height, base, toward))
+  }
+}
+
+fn expect_half_millimetre_is_limit(size: HeightInMillimetres) {
+  height = F64(size) / 1000.0
+  for micrometres_deep in [-1, 0, 1, 499, 500] {
+    micrometres = 1000 * size - micrometres_deep
+    base = "{micrometres / 1_000_000}.{(micrometres % 1_000_000).zero_pad(6)}"
+    if micrometres_deep == 500 {
+      expect canopy(height, base) succeeds
+    } else {
+      expect canopy(height, base) fails BadObstacle { problem: :crown_too_high, .. }
+    }
+  }
+}
+
+test "a crown may be half a millimetre deep as it's written, and no less" (
+  size: HeightInMillimetres,
+) {
+  expect_half_millimetre_is_limit(size)
+}
+
+test "rounding doesn't move that limit for any height up to 3 m" {
+  for size in 1..=3000 { expect_half_millimetre_is_limit(size) }
+}
+
+test "the shortest tree may leave out its crown_base" {
+  entry =
+    `{"type": "tree", "name": "T", "at": [0, 0], "height": 0.001, "spread": 1, "leaves": "May"}`
+  expect with_obstacle(entry) succeeds
+}

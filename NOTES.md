@@ -34,8 +34,8 @@
 - A tree is in leaf for whole months, whichever hemisphere it's in.
 - Heights and spreads run from 1 mm to 40,000 km, and coordinates stay within 40,000 km.
 - A garden is refused if it has an unknown field, a blank name, a wall with no length, a wall or a side
-  within 1 mm of the spot, a building that contains the spot or whose sides cross, or a crown whose
-  base isn't below its top. The spot may be under a tree.
+  within 1 mm of the spot, or a building that contains the spot or whose sides cross. The spot may be under
+  a tree.
 - Only the first mistake found is reported. One in a position says where, as in `corners (corner 3, north)`.
   An impossible shape or unknown `leaves` has no line number, and broken JSON has no obstacle's number.
   An unknown field is in quotes unless it's a plain word, and is cut short at 100 bytes.

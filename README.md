@@ -40,7 +40,8 @@ pictures, tables and other files are replaced.
   `at`. A `spot` that's written, even `[0, 0]`, is trusted.
 - The ground is level, and the spot is on it. A building has a flat top, and its corners go in order.
 - A tree's crown is an ellipsoid, `spread` wide, from `crown_base` up to `height`. If `crown_base` is
-  left out, it's a third of the height. The trunk casts no shade.
+  left out, it's a third of the height. If it's written, it must be at least half a millimetre below the
+  height. The trunk casts no shade.
 - `leaves` is months such as `"May-Oct"`, `"Oct-Apr"` or `"Jan, Jun-Aug"`, or `"evergreen"` or `"never"`.
 
 A mistake in an obstacle is reported with its number in the file, counting from 1, and its name if it has one:

@@ -65,7 +65,7 @@ pub table Problem    | message: Str {
   touches_spot       | "it stands on the spot, so it's unclear which side the spot is on"
   surrounds_spot     | "the spot is inside it"
   sides_cross        | "its sides cross, so list its corners in order around it"
-  crown_too_high     | "crown_base must be below its height"
+  crown_too_high     | "crown_base must be below its height by at least half a millimetre (0.0005 m)"
   unknown_leaves     | `leaves must be months such as "May-Oct", or "evergreen", or "never"`
 }
 
@@ -177,7 +177,12 @@ fn Building.sides(self, spot: Position) -> List<Panel> {
 
 fn Tree.crown(self, spot: Position) -> Crown {
   base: F64 = @crown_base else (@height / 3.0)
-  if base >= @height { fail Problem.crown_too_high }
+
+  // A far thinner crown is lost to rounding. One that's written at exactly the limit is allowed,
+  // though 2 - 1.9995 comes out a little under it.
+  rounding = @height * F64.epsilon()
+  if @height - base < millimetre / 2.0 - rounding { fail Problem.crown_too_high }
+
   Point { east, north } = seen_from(spot, @at)
   half_height = (@height - base) / 2.0
   Crown {

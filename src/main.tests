@@ -287,7 +287,7 @@ test "a reader that goes away ends the tool with 141" with scenarios {
 }
 
 test "the most extreme sizes still make a picture of real numbers" with scenarios {
-  (height, base) = each(("0.001", "0.0009999999999999998"), ("4e7", "0"))
+  (height, base) = each(("0.001", "0.0005"), ("4e7", "39999999.9995"), ("4e7", "0"))
   spread = each("0.001", "4e7")
   input = """
     \{"latitude": -90, "spot": [4e7, 4e7], "obstacles": [

@@ -1,9 +1,6 @@
 # Notes
 
 ## Open questions about the spec
-- With `--by-name`, is a line's "light combined" what removing all its pieces together would restore?
-  It's taken to be, since "Without Fence" has to be true of the garden without the fence (rules 3 and 8).
-  Where pieces hide the same sky, as in a hedge, that's more than their separate figures add up to.
 - Should a syntax error give its line just once? No message is to give its line twice, but those for broken
   JSON are to be kept. They're kept word for word, so some read
   `line 2: must be JSON, but has a syntax error at line 2, column 1`.
@@ -47,8 +44,10 @@
 - Obstacles are numbered in the file's order, and may share a name. The list has all their lines. On
   the chart, they get their numbers in the list's order, and a line's pieces in the file's, but each line
   gets one before any gets a second. An hour's or a month's label moves to make room if it can. An
-  obstacle that still has no room goes without a number, but keeps its name as a tooltip.
-- Names are matched whole, before they're shortened or cleaned, so two lines may look alike.
+  obstacle that still has no room goes without a number, but keeps its name as a tooltip. Outlines are
+  drawn in the file's order, so a later one can cover an earlier one's tooltip.
+- Names are matched whole, before they're shortened or cleaned, so two lines may look alike. Neither that
+  nor an obstacle that's entered twice gets a warning.
 - Trees have the same months in leaf however those are written, so `evergreen` matches `Jan-Dec`.
 - On the chart, a number's centre is within its own outline.
 - Long names are shortened with "…" in the picture, and wide ones are set in smaller type.

@@ -133,12 +133,18 @@ Proved about the ratings:
 - A "Without" rating is the one that the garden gets once all that line's pieces are removed. It goes with
   the first piece's name and number, and the right count of pieces.
 
-The proofs cover working these answers out, and stop before they're printed. These are only tested:
+Proved about saving:
+- The result is saved to a file only if the last look at that file found no garden, and the program changes
+  files in no other way. Recognising a garden is only tested. One that another program puts there between
+  that look and the end of the save would still be replaced.
+
+The other proofs cover working the answers out, and stop before they're printed. These are only tested:
 - The sun's position, which shapes hide it, and the calendar. test/shadows.py compares every day's
   minutes, every monthly total, the list and the headline with a separate model that casts shadows on
   the ground. Its ten gardens run from pole to pole. The model uses the same formula for the sun's
   declination, which is compared with a more exact formula on every date, and an almanac on six.
 - Reading the garden, including its months in leaf, and reading `--season` and `--by-name`.
+- Asking for a forgotten `spot`, refusing a thin crown, and the number, name and field in a message.
 - That the right answers are printed in the right places: that both lists show every line in the sorted
   order, that each row in the picture has its own figures, that the report's spells are those of the 15th,
   and that `--days` lists the season's days.
@@ -148,8 +154,9 @@ The proofs cover working these answers out, and stop before they're printed. The
 - Where things are in the finished SVG. test/chart.py checks the compass, the arcs and their colours, the
   hour lines and their labels. test/outlines.py checks, to a pixel, that an outline covers just the sky
   that its obstacle hides, and that its number is on it. test/bars.py checks the bars against the figures.
-- A line's number, colour and months in leaf in the picture, and that `--by-name` leaves the whole output
-  the same if no names are shared. Three more gardens, whose pieces overlap, are compared with the model by name.
+- A line's number, colour and months in leaf in the picture, which pieces get a number in a crowd, and that
+  `--by-name` leaves the whole output the same if no names are shared. Three more gardens, whose pieces
+  overlap, are compared with the model by name.
 - Whether text fits. test/fit.py measures it with Arial's widths, for names in Latin and Cyrillic letters.
 
 No test renders the SVG, so its colours have only been looked at. In another font or script, a long

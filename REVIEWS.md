@@ -76,3 +76,8 @@ These follow on from the five above, which are still open.
     With a `crown_base` of 2.999 or 2.999999999999, June 15 has 358 shaded minutes, as the model does. With
     2.9999999999999996 it has 234, which is wrong. It isn't counted as a bug, since no real tree is like that,
     but a script's rounding could write it. Should a crown be at least 1 mm deep, like other lengths?
+
+## The owner's answers
+
+All ten questions are closed. 1, 2, 4, 7 and 10 were mended, and README.md has their rules. 3, 5, 6, 8 and 9
+stay as they are.

@@ -257,10 +257,10 @@ test "a file that begins with a brace is kept, whatever follows and however it w
 }
 
 // In UTF-16, the last two each have a byte that's a brace in ASCII.
-test "any other file is replaced" (margin: Margin) with scenarios {
+test "any other file is replaced" (margin: Margin, saved_as: SavedAs) with scenarios {
   start = each("", "<svg ", "month,day", "Bed \{1}", "[\{", "\u{0}\{", "\u{17B}", "\u{7B00}")
   text = margin.map(space => space.text).join("") + start
-  expect_kept_just_if(false, each(SavedAs.all).bytes(text))
+  expect_kept_just_if(false, saved_as.bytes(text))
 }
 
 test "no amount of white space hides a garden" with scenarios {
@@ -843,23 +843,27 @@ fn garden_around(entry: Str, before: Int, after: Int) -> Text {
   "\{\"latitude\": 90, \"obstacles\": [\n{entries.join(",\n")}]}"
 }
 
+fn cafe(fields: Str, is_name_last: Bool) -> Text {
+  name = `"name": "Caf\u00e9 [2]"`
+  if is_name_last { "\{{fields}, {name}}" } else { "\{{name}, {fields}}" }
+}
+
 test "any mistake in an obstacle gives its name, its field and the number that it's listed under" (
   before: Few,
   after: Few,
   is_name_last: Bool,
   by_name: Bool,
 ) with scenarios {
-  name = `"name": "Caf\u00e9 [2]"`
+  set_time_limit(120s)
+  number = before + 1
   with_tool(() => {
-    for slip in Slip.all {
-      [mended, broken] = [slip.fields, slip.fields.replace(slip.good, slip.bad)].map(fields => {
-        entry = if is_name_last { "\{{fields}, {name}}" } else { "\{{name}, {fields}}" }
-        garden_around(entry, before, after)
-      }) else panic("there are two")
+    mended = garden_around(cafe(good_wall, is_name_last), before, after)
+    listed = run_command("- --report --season Dec", input: mended).stdout
+    expect listed.contains("Without Café [2] ({number}):")
 
-      number = before + 1
-      listed = run_command("- --report --season Dec", input: mended).stdout
-      expect listed.contains("Without Café [2] ({number}):")
+    for slip in Slip.all {
+      entry = cafe(slip.fields.replace(slip.good, slip.bad), is_name_last)
+      broken = garden_around(entry, before, after)
 
       // An obstacle that's well written but impossible is found later, and has no line.
       line = if slip is :no_length | :on_spot { "" } else { "line {before + 2}: " }

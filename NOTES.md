@@ -1,10 +1,5 @@
 # Notes
 
-## Open questions about the spec
-- Should a syntax error give its line just once? No message is to give its line twice, but those for broken
-  JSON are to be kept. They're kept word for word, so some read
-  `line 2: must be JSON, but has a syntax error at line 2, column 1`.
-
 ## Rules that must always hold
 1. Sunny, dappled and shaded minutes add up exactly to each day's daylight.
 2. A bare tree never counts as full shade, however many of them stand in a row.
@@ -36,6 +31,8 @@
 - Only the first mistake found is reported. One in a position says where, as in `corners (corner 3, north)`.
   An impossible shape or unknown `leaves` has no line number, and broken JSON has no obstacle's number.
   An unknown field is in quotes unless it's a plain word, and is cut short at 100 bytes.
+- Broken JSON is reported in the JSON library's words, even where those give the line a second time, as in
+  `line 2: must be JSON, but has a syntax error at line 2, column 1`.
 - A building's sides may touch, so one outline can double back to leave out a courtyard. They count as
   crossing if they cross at a corner, or go around the same ground twice.
 - Obstacles that tie for the most light are reported as a tie. Two are named, and of more, the first.

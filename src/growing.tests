@@ -1,6 +1,5 @@
 import ./calendar { whole_year }
-
-const london: [u8] = embed "../examples/london.json"
+import ./samples { london }
 
 test "a class starts exactly at its hours, and half a minute less in a year misses it" {
   (hours, at, below) = each(

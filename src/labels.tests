@@ -1,5 +1,5 @@
 import ./light { Kind, Obstacle }
-import ./reading { words_in }
+import ./svg_words { words_in }
 import ./shapes { Point }
 
 test "a label takes the first free place, and there may be none" {

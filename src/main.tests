@@ -3,9 +3,8 @@ import tasks
 import server/scenarios {
   CommandResult, read_file, read_file_bytes, run_command, start_command, write_file,
 }
-import ./reading { words_in }
-
-const london: [u8] = embed "../examples/london.json"
+import ./samples { london }
+import ./svg_words { words_in }
 
 // A spot on the equator, with a wall that hides the east and a tree that hides the rest of the sky.
 const equator = """

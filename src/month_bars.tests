@@ -1,4 +1,4 @@
-import ./reading { words_in }
+import ./svg_words { words_in }
 import ./garden { Garden }
 
 expect hours_and_minutes(5) == "0:05"

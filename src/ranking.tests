@@ -1,5 +1,5 @@
 import ./light { Obstacle }
-import ./reading { words_in }
+import ./svg_words { words_in }
 
 const sunless = Tally { shaded: 1000 }
 const small = Credit { more_sun: 61 }

@@ -1,24 +1,9 @@
-import ./shapes { Panel, Point }
-import ./spells { Spell }
-
-fn east_screen(kind: Kind) -> Obstacle {
-  from = Point { east: 1.0, north: -1e6 }
-  panel = Panel { from, to: Point { ..from, north: 1e6 }, height: 1e6 }
-  Obstacle { name: "Screen", kind, shape: :panels([panel]) }
-}
+import ./samples { screen }
 
 fn count(picture: Html, class: Str) -> Int { picture.text().count("class='{class}'") }
 
-test "an arc is split where its light changes" {
-  suns = sun.daylight(0.0, charted_day(:mar))
-  expect spells.find([east_screen(:wall)], :mar, suns) == [
-    Spell { light: :shaded, first: 0, size: 360 },
-    Spell { light: :sunny, first: 360, size: 360 },
-  ]
-}
-
 test "each arc is drawn with its own month's leaves" {
-  obstacles: List<Obstacle> = [east_screen(:tree([:apr, :may, :jun]))]
+  obstacles: List<Obstacle> = [screen(:tree([:apr, :may, :jun]), 1.0)]
   chart = draw(Garden("", 45.0, obstacles))
   expect (count(chart, "sunny"), count(chart, "dappled"), count(chart, "shaded")) == (12, 9, 3)
 }

@@ -1,7 +1,15 @@
+import ./samples { london, screen }
 import ./shapes { Panel, Point }
 
-const london: [u8] = embed "../examples/london.json"
 const midsummer = Date { month: :jun, day: 21 }
+
+test "a day's daylight is split where its light changes" {
+  suns = sun.daylight(0.0, Date { month: :mar, day: 15 })
+  expect find([screen(:wall, 1.0)], :mar, suns) == [
+    Spell { light: :shaded, first: 0, size: 360 },
+    Spell { light: :sunny, first: 360, size: 360 },
+  ]
+}
 
 test "spells are timed from midnight, and leave out the night" {
   expect on_date(Garden("", 0.0, []), midsummer) == [Spell { light: :sunny, first: 360, size: 720 }]

@@ -1,13 +1,6 @@
 import ./calendar { Date }
-import ./light { Kind }
-import ./shapes { Panel, Point }
+import ./samples { screen }
 import ./sun
-
-// A screen 1 m from the spot, so long and tall that it hides all the sky on one side.
-fn screen(kind: Kind, east: F64) -> Obstacle {
-  panel = Panel { from: Point { east, north: -1e6 }, to: Point { east, north: 1e6 }, height: 1e6 }
-  Obstacle { name: "screen", kind, shape: :panels([panel]) }
-}
 
 // The equator has 360 minutes of sun in the east, and 360 in the west.
 fn at_equator(obstacles: [Obstacle]) -> Survey {

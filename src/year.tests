@@ -1,6 +1,5 @@
 import ./calendar { whole_year }
-
-const london: [u8] = embed "../examples/london.json"
+import ./samples { london }
 
 test "an open spot gets sun for about half of the year, anywhere on Earth" {
   latitude = each(-90.0, -33.9, 0.0, 51.5, 66.6, 90.0)

@@ -1,46 +1,8 @@
 // These tests run the real main on a simulated machine.
 import tasks
-import server/scenarios {
-  CommandResult, read_file, read_file_bytes, run_command, start_command, write_file,
-}
-import ./samples { london }
+import server/scenarios { CommandResult, read_file, run_command, start_command }
+import ./samples { equator, hobart, london }
 import ./svg_words { words_in }
-
-// A spot on the equator, with a wall that hides the east and a tree that hides the rest of the sky.
-const equator = """
-  \{"latitude": 0, "obstacles": [
-    \{"type": "wall", "name": "Cliff", "from": [1, -1e6], "to": [1, 1e6], "height": 1e6},
-    \{"type": "tree", "name": "Teak", "at": [0, 0], "height": 2, "spread": 1e6, "crown_base": 0,
-     "leaves": "Dec-Feb"}]}
-  """
-
-const hobart = """
-  \{"name": "Hobart\\nborder", "latitude": -42.9, "spot": [2, 1], "obstacles": [
-    \{"type": "building", "name": "House", "corners": [[-12, -3], [-3, -3], [-3, 8], [-12, 8]],
-     "height": 6},
-    \{"type": "tree", "name": "Walnut by the gate, the one that the neighbours own", "at": [4, 4],
-     "height": 11, "spread": 10, "crown_base": 2.5, "leaves": "Nov-Apr"}]}
-  """
-
-const conifer_bed = """
-
-  \{
-    "name": "Bed behind a conifer hedge",
-    "latitude": 51.5,
-    "obstacles": [
-      \{"type": "building", "name": "Garage", "corners": [[4, -2], [8, -2], [8, 4], [4, 4]], "height": 3},
-      \{"type": "tree", "name": "Hedge", "at": [-4, -4], "height": 8, "spread": 3, "crown_base": 0, "leaves": "evergreen"},
-      \{"type": "tree", "name": "Hedge", "at": [-3, -4], "height": 8, "spread": 3, "crown_base": 0, "leaves": "evergreen"},
-      \{"type": "tree", "name": "Hedge", "at": [-2, -4], "height": 8, "spread": 3, "crown_base": 0, "leaves": "evergreen"},
-      \{"type": "tree", "name": "Hedge", "at": [-1, -4], "height": 8, "spread": 3, "crown_base": 0, "leaves": "evergreen"},
-      \{"type": "tree", "name": "Hedge", "at": [0, -4], "height": 8, "spread": 3, "crown_base": 0, "leaves": "evergreen"},
-      \{"type": "tree", "name": "Hedge", "at": [1, -4], "height": 8, "spread": 3, "crown_base": 0, "leaves": "evergreen"},
-      \{"type": "tree", "name": "Hedge", "at": [2, -4], "height": 8, "spread": 3, "crown_base": 0, "leaves": "evergreen"},
-      \{"type": "tree", "name": "Hedge", "at": [3, -4], "height": 8, "spread": 3, "crown_base": 0, "leaves": "evergreen"}
-    ]
-  }
-
-  """
 
 const back_yard = """
   \{"name": "Back yard", "latitude": 52, "obstacles": [
@@ -52,17 +14,17 @@ const back_yard = """
     \{"type": "wall", "name": "Fence", "from": [-3, 5], "to": [-3, -6], "height": 2}]}
   """
 
-fn with_tool(scene: fn()) {
+pub fn with_tool(scene: fn()) {
   scenarios.run(main, autostart: false, files: [("equator.json", equator)], scene)
 }
 
-fn prints(arguments: Str, input: [u8], stdout: Str) {
+pub fn prints(arguments: Str, input: [u8], stdout: Str) {
   with_tool(() => {
     expect run_command(arguments, input: input) == CommandResult { stdout }
   })
 }
 
-fn failure(exit_code: u8, message: Str) -> CommandResult {
+pub fn failure(exit_code: u8, message: Str) -> CommandResult {
   CommandResult { exit_code, stderr: "sunpaths: {message}\n" }
 }
 
@@ -120,23 +82,18 @@ test "from April to September, London has full sun, and Brick wall takes the mos
   })
 }
 
-test "it reads standard input, and saves what it would have printed" with scenarios {
-  with_tool(() => {
-    expect run_command("- -o result", input: equator) == CommandResult {}
-    expect read_file("result") == run_command("equator.json").stdout
-    expect (read_file("result") else "").starts_with("<svg ")
-  })
-}
-
-test "a report can be saved, but can't be asked for with --days" with scenarios {
+test "a report can't be asked for with --days" with scenarios {
   with_tool(() => {
     refused = run_command("equator.json --report --days -o result")
     expect (refused.exit_code, refused.stdout) == (2, "")
     expect refused.stderr.contains("--report can't be used with --days")
     expect read_file("result") is none
+  })
+}
 
-    expect run_command("equator.json --report -o result") == CommandResult {}
-    expect read_file("result") == run_command("equator.json --report --season Jan-Dec").stdout
+test "a file that can't be read exits with 2" with scenarios {
+  with_tool(() => {
+    expect run_command("x") == failure(2, `"x": no such file or folder`)
   })
 }
 
@@ -150,120 +107,6 @@ test "a bad garden exits with 1, says where it's wrong and saves nothing" with s
       == failure(1, "line 3: obstacle 2 (Teak): height must be from 0.001 m to 40,000 km")
     expect read_file("result") is none
   })
-}
-
-test "a file that can't be read or written is reported, and the garden is never overwritten"
-    with scenarios {
-  with_tool(() => {
-    expect run_command("x") == failure(2, `"x": no such file or folder`)
-    expect run_command("equator.json -o x/y") == failure(3, `"x/y": no such file or folder`)
-    expect run_command("equator.json -o ./equator.json")
-      == failure(3, `"./equator.json" looks like a garden, so it wasn't replaced`)
-    expect read_file("equator.json") == equator
-  })
-}
-
-test "a garden that comes by standard input isn't overwritten either" with scenarios {
-  with_tool(() => {
-    result = run_command("- -o equator.json", input: equator)
-    expect read_file("equator.json") == equator
-    expect result.exit_code == 3
-  })
-}
-
-test "a garden isn't overwritten by another garden's picture, and can still be used"
-    with scenarios {
-  report = """
-    Bed behind a conifer hedge
-    Season: part sun, 4:32 a day, 3:20 after noon
-    Apr: part shade, 3:17 a day, 2:36 after noon
-      sunny 08:37-09:14 15:10-18:51
-    May: part sun, 5:12 a day, 3:50 after noon
-      sunny 08:17-09:39 14:42-19:42
-    Jun: full sun, 6:29 a day, 4:34 after noon
-      sunny 08:00-09:58 14:18-20:11
-    Jul: part sun, 5:50 a day, 4:11 after noon
-      sunny 08:08-09:49 14:30-19:59
-    Aug: part shade, 3:53 a day, 3:03 after noon
-      sunny 08:35-09:24 14:59-19:13
-    Sep: part shade, 2:28 a day, 1:44 after noon
-      sunny 08:18-09:01 15:24-18:15
-    Without Hedge (2), 8 pieces: full sun, 9:52 a day, 6:11 after noon
-    Without Garage (1): full sun, 7:02 a day, 3:20 after noon
-
-    """
-
-  (read_from, input) =
-    each<(Text, Text)>(("other.json", ""), ("-", conifer_bed.replace("51.5", "40")))
-  with_tool(() => {
-    write_file("other.json", `{"name": "Lawn", "latitude": 40}`)
-    write_file("g.json", conifer_bed)
-    expect run_command("{read_from} -o g.json", input: input)
-      == failure(3, `"g.json" looks like a garden, so it wasn't replaced`)
-    expect read_file("g.json") == conifer_bed
-    expect run_command("g.json --report --by-name --season Apr-Sep")
-      == CommandResult { stdout: report }
-  })
-}
-
-// The ways that an editor or a shell may save text. All but the first have a byte-order mark.
-type SavedAs = plain | utf8 | utf16_le | utf16_be | utf32_le | utf32_be
-
-// No character of the text is above U+FFFF.
-fn SavedAs.bytes(self, text: Str) -> List<u8> {
-  marked = "\u{FEFF}{text}"
-  codes = marked.char_list().map(character => u16(Int(character)))
-  match self {
-    :plain => copy text.bytes
-    :utf8 => copy marked.bytes
-    :utf16_le => codes.flat_map(code => code.le_bytes())
-    :utf16_be => codes.flat_map(code => code.be_bytes())
-    :utf32_le => codes.flat_map(code => u32(code).le_bytes())
-    :utf32_be => codes.flat_map(code => u32(code).be_bytes())
-  }
-}
-
-table Space | text: Str {
-  space     | " "
-  tab       | "\t"
-  line_feed | "\n"
-  cr_lf     | "\r\n"
-  no_break  | "\u{A0}"
-  wide      | "\u{3000}"
-}
-
-type Margin = List<Space> where it.size <= 6
-
-fn expect_kept_just_if(is_garden: Bool, contents: [u8]) {
-  with_tool(() => {
-    write_file("old", contents)
-    result =
-      run_command("- --report --season Feb -o old", input: `{"name": "Pole", "latitude": 90}`)
-    if is_garden {
-      expect result.exit_code == 3 and read_file_bytes("old") == contents
-    } else {
-      expect result == CommandResult {} and (read_file("old") else "").starts_with("Pole\nSeason: ")
-    }
-  })
-}
-
-test "a file that begins with a brace is kept, whatever follows and however it was saved" (
-  margin: Margin,
-  rest: List<u8>,
-) with scenarios {
-  start = margin.map(space => space.text).join("") + "\{"
-  expect_kept_just_if(true, each(SavedAs.all).bytes(start) + rest)
-}
-
-// In UTF-16, the last two each have a byte that's a brace in ASCII.
-test "any other file is replaced" (margin: Margin, saved_as: SavedAs) with scenarios {
-  start = each("", "<svg ", "month,day", "Bed \{1}", "[\{", "\u{0}\{", "\u{17B}", "\u{7B00}")
-  text = margin.map(space => space.text).join("") + start
-  expect_kept_just_if(false, saved_as.bytes(text))
-}
-
-test "no amount of white space hides a garden" with scenarios {
-  expect_kept_just_if(true, each(SavedAs.all).bytes("\u{3000}\n ".repeat(30_000) + equator))
 }
 
 // Changes one byte of a valid garden, or truncates it there.

@@ -1,3 +1,7 @@
+import server/scenarios { run_command }
+import ./main { expect_printed, expect_refused, with_tool }
+import ./samples { london }
+
 fn with_obstacle(entry: Str) -> Garden {
   read(`{"latitude": 50, "spot": [10, 20], "obstacles": [` + entry + "]}")
 }
@@ -195,6 +199,54 @@ test "any building is refused just if its sides cross" (corners: GridCorners) {
   expect_refused_just_if_crossed(corners.map(((east, north)) => (Int(east), Int(north))))
 }
 
+test "a garden on a map grid that has no spot is refused" with scenarios {
+  input = """
+    \{"name": "The herb bed at Elm Row", "latitude": 51.5, "obstacles": [
+      \{"type": "building", "name": "House", "height": 7.5,
+       "corners": [[529999, 180015], [530010, 180015], [530010, 180023], [529999, 180023]]},
+      \{"type": "building", "name": "Studio", "height": 3.2,
+       "corners": [[530007.5, 179999.5], [530012, 179999.5], [530012, 180003.5], [530007.5, 180003.5]]},
+      \{"type": "wall", "name": "West fence", "from": [530000, 180000], "to": [530000, 180015],
+       "height": 1.8},
+      \{"type": "wall", "name": "Brick wall", "from": [530012.5, 180000], "to": [530012.5, 180015],
+       "height": 2.4},
+      \{"type": "tree", "name": "Oak", "at": [529999, 179998], "height": 14, "spread": 10,
+       "crown_base": 3, "leaves": "May-Oct"},
+      \{"type": "tree", "name": "Birch", "at": [530013.5, 180006], "height": 10, "spread": 4,
+       "leaves": "Apr-Oct"},
+      \{"type": "tree", "name": "Holly", "at": [529998.5, 180009.5], "height": 5, "spread": 2.6,
+       "crown_base": 0.5, "leaves": "evergreen"}]}
+    """
+
+  command = "- --report --season Apr-Sep"
+  expect_refused(command, input, "spot is needed, since no obstacle comes within 1,000 m of [0, 0]")
+
+  with_spot = input.replace(`"obstacles"`, `"spot": [530005, 180009], "obstacles"`)
+  with_tool(() => {
+    expect run_command(command, input: with_spot) == run_command(command, input: london)
+  })
+}
+
+test "a spot that's written is trusted, however far it is from the obstacles" with scenarios {
+  input = """
+    \{"name": "Valley", "latitude": 47, "spot": [0, 0], "obstacles": [
+      \{"type": "wall", "name": "Ridge", "from": [-2000, -1500], "to": [2500, -1500], "height": 700}]}
+    """
+
+  expected = """
+    Valley
+    Season: part sun, 4:53 a day, 2:26 after noon
+    Dec: low light, 0:00 a day, 0:00 after noon
+      sunny 16:02-16:10
+    Mar: full sun, 9:46 a day, 4:53 after noon
+      sunny 06:09-17:51
+    Without Ridge (1): full sun, 7:45 a day, 3:52 after noon
+
+    """
+
+  expect_printed(`- --report --season "Dec, Mar"`, input, expected)
+}
+
 // An obstacle whose nearest point is this many millimetres from 1,000 m away. Its size and its turn
 // around [0, 0] shouldn't matter.
 data Distant { form: Form, beyond: Millimetres, size: Decimetres, turn: Turn }
@@ -260,6 +312,35 @@ test "exactly 1,000 m is within, whatever the rounding, and a millimetre more is
 
 test "a spot of null isn't a spot that's left out" {
   expect read(`{"latitude": 0, "spot": null}`) fails json.Error { path: "spot", .. }
+}
+
+fn sail(crown_base: Str) -> Text {
+  """
+    \{"name": "Sail", "latitude": 40, "obstacles": [
+      \{"type": "tree", "name": "Canopy", "at": [0, -2], "height": 3, "spread": 6,
+       "crown_base": {crown_base}, "leaves": "evergreen"}]}
+    """
+}
+
+test "a crown that's too thin to be measured is refused" with scenarios {
+  expect_refused(
+    "- --days --season Jun",
+    sail("2.9999999999999996"),
+    "obstacle 1 (Canopy): crown_base must be below its height by at least half a millimetre (0.0005 m)",
+  )
+}
+
+test "a crown that's a millimetre deep shades June 15 for 358 minutes" with scenarios {
+  expected = """
+    Sail
+    Season: full sun, 6:53 a day, 3:26 after noon
+    Jun: full sun, 6:53 a day, 3:26 after noon
+      sunny 04:35-09:01 14:59-19:25
+    Without Canopy (1): full sun, 12:51 a day, 6:25 after noon
+
+    """
+
+  expect_printed("- --report --season Jun", sail("2.999"), expected)
 }
 
 // An evergreen that's as wide as it's high, and stands to the south of the spot.

@@ -18,7 +18,7 @@ pub fn with_tool(scene: fn()) {
   scenarios.run(main, autostart: false, files: [("equator.json", equator)], scene)
 }
 
-pub fn prints(arguments: Str, input: [u8], stdout: Str) {
+pub fn expect_printed(arguments: Str, input: [u8], stdout: Str) {
   with_tool(() => {
     expect run_command(arguments, input: input) == CommandResult { stdout }
   })
@@ -26,6 +26,12 @@ pub fn prints(arguments: Str, input: [u8], stdout: Str) {
 
 pub fn failure(exit_code: u8, message: Str) -> CommandResult {
   CommandResult { exit_code, stderr: "sunpaths: {message}\n" }
+}
+
+pub fn expect_refused(arguments: Str, input: [u8], message: Str) {
+  with_tool(() => {
+    expect run_command(arguments, input: input) == failure(1, message)
+  })
 }
 
 test "the table has a row for each day, and follows the leaves" with scenarios {
@@ -214,7 +220,7 @@ test "a southern summer's days run over the new year" with scenarios {
 
     """
 
-  prints("- --days --season Dec-Jan", hobart, table)
+  expect_printed("- --days --season Dec-Jan", hobart, table)
 }
 
 test "London's report for April to September" with scenarios {
@@ -244,7 +250,7 @@ test "London's report for April to September" with scenarios {
 
     """
 
-  prints("- --report --season Apr-Sep", london, expected)
+  expect_printed("- --report --season Apr-Sep", london, expected)
 }
 
 test "a report gives names whole, and a repeated month once" with scenarios {
@@ -265,7 +271,7 @@ test "a report gives names whole, and a repeated month once" with scenarios {
 
     """
 
-  prints("- --report --season Oct-Jan,Dec", hobart, expected)
+  expect_printed("- --report --season Oct-Jan,Dec", hobart, expected)
 }
 
 test "just under six hours is part sun" with scenarios {
@@ -288,7 +294,7 @@ test "just under six hours is part sun" with scenarios {
 
     """
 
-  prints("- --report --season May-Jun", input, expected)
+  expect_printed("- --report --season May-Jun", input, expected)
 }
 
 test "exactly six hours is full sun" with scenarios {
@@ -314,7 +320,7 @@ test "exactly six hours is full sun" with scenarios {
 
     """
 
-  prints("- --report --season Jun,Dec", input, expected)
+  expect_printed("- --report --season Jun,Dec", input, expected)
 }
 
 test "a report covers the year by default, with midnight sun and polar night" with scenarios {
@@ -362,7 +368,7 @@ test "a report covers the year by default, with midnight sun and polar night" wi
 
     """
 
-  prints("- --report", input, expected)
+  expect_printed("- --report", input, expected)
 }
 
 test "by name, two runs of fence are one line, and the rest of the report is the same"
@@ -401,7 +407,7 @@ test "by name, two runs of fence are one line, and the rest of the report is the
     """
 
   (option, listed) = each(("--by-name", together), ("", apart))
-  prints("- --report {option} --season Apr-Sep", back_yard, light + listed)
+  expect_printed("- --report {option} --season Apr-Sep", back_yard, light + listed)
 }
 
 test "names match only if they're exactly the same" with scenarios {
@@ -426,7 +432,7 @@ test "names match only if they're exactly the same" with scenarios {
 
     """
 
-  prints("- --report --by-name --season Dec,Jun", input, expected)
+  expect_printed("- --report --by-name --season Dec,Jun", input, expected)
 }
 
 test "a line's pieces may be of different types" with scenarios {
@@ -456,7 +462,7 @@ test "a line's pieces may be of different types" with scenarios {
 
     """
 
-  prints("- --report --by-name --season Apr-May", input, expected)
+  expect_printed("- --report --by-name --season Apr-May", input, expected)
 }
 
 test "each tree of a line keeps its own months in leaf" with scenarios {
@@ -486,7 +492,7 @@ test "each tree of a line keeps its own months in leaf" with scenarios {
 
     """
 
-  prints("- --report --by-name --season Feb-Apr", input, expected)
+  expect_printed("- --report --by-name --season Feb-Apr", input, expected)
 }
 
 test "lines that tie go by number" with scenarios {
@@ -509,7 +515,7 @@ test "lines that tie go by number" with scenarios {
 
     """
 
-  prints("- --report --by-name --season Jun", input, expected)
+  expect_printed("- --report --by-name --season Jun", input, expected)
 }
 
 test "--by-name changes nothing in --days" with scenarios {
@@ -546,7 +552,7 @@ test "--by-name changes nothing in --days" with scenarios {
 
     """
 
-  prints("- --days {each("--by-name", "")} --season Feb", back_yard, table)
+  expect_printed("- --days {each("--by-name", "")} --season Feb", back_yard, table)
 }
 
 test "two rows of fence that hide the same sky restore it together" with scenarios {
@@ -577,220 +583,6 @@ test "where no two obstacles share a name, --by-name changes nothing" with scena
   })
 }
 
-test "by name, a mistake is still reported with the piece's own number" with scenarios {
-  with_tool(() => {
-    expect run_command("- --by-name", input: back_yard.replace("[-3, -6]", "[-3, 5]"))
-      == failure(1, "obstacle 4 (Fence): its two ends are the same point")
-  })
-}
-
-test "a garden on a map grid that has no spot is refused" with scenarios {
-  input = """
-    \{"name": "The herb bed at Elm Row", "latitude": 51.5, "obstacles": [
-      \{"type": "building", "name": "House", "height": 7.5,
-       "corners": [[529999, 180015], [530010, 180015], [530010, 180023], [529999, 180023]]},
-      \{"type": "building", "name": "Studio", "height": 3.2,
-       "corners": [[530007.5, 179999.5], [530012, 179999.5], [530012, 180003.5], [530007.5, 180003.5]]},
-      \{"type": "wall", "name": "West fence", "from": [530000, 180000], "to": [530000, 180015],
-       "height": 1.8},
-      \{"type": "wall", "name": "Brick wall", "from": [530012.5, 180000], "to": [530012.5, 180015],
-       "height": 2.4},
-      \{"type": "tree", "name": "Oak", "at": [529999, 179998], "height": 14, "spread": 10,
-       "crown_base": 3, "leaves": "May-Oct"},
-      \{"type": "tree", "name": "Birch", "at": [530013.5, 180006], "height": 10, "spread": 4,
-       "leaves": "Apr-Oct"},
-      \{"type": "tree", "name": "Holly", "at": [529998.5, 180009.5], "height": 5, "spread": 2.6,
-       "crown_base": 0.5, "leaves": "evergreen"}]}
-    """
-
-  with_spot = input.replace(`"obstacles"`, `"spot": [530005, 180009], "obstacles"`)
-  with_tool(() => {
-    command = "- --report --season Apr-Sep"
-    expect run_command(command, input: input)
-      == failure(1, "spot is needed, since no obstacle comes within 1,000 m of [0, 0]")
-    expect run_command(command, input: with_spot) == run_command(command, input: london)
-  })
-}
-
-test "a spot that's written is trusted, however far it is from the obstacles" with scenarios {
-  input = """
-    \{"name": "Valley", "latitude": 47, "spot": [0, 0], "obstacles": [
-      \{"type": "wall", "name": "Ridge", "from": [-2000, -1500], "to": [2500, -1500], "height": 700}]}
-    """
-
-  expected = """
-    Valley
-    Season: part sun, 4:53 a day, 2:26 after noon
-    Dec: low light, 0:00 a day, 0:00 after noon
-      sunny 16:02-16:10
-    Mar: full sun, 9:46 a day, 4:53 after noon
-      sunny 06:09-17:51
-    Without Ridge (1): full sun, 7:45 a day, 3:52 after noon
-
-    """
-
-  prints(`- --report --season "Dec, Mar"`, input, expected)
-}
-
-test "a mistake in Brick wall is reported as obstacle 4's" with scenarios {
-  with_tool(() => {
-    expect run_command("- --report", input: london.replace(`"height": 2.4`, `"height": 0`))
-      == failure(1, "line 9: obstacle 4 (Brick wall): height must be from 0.001 m to 40,000 km")
-  })
-}
-
-test "an unknown field is named, and its line is given once" with scenarios {
-  with_tool(() => {
-    expect run_command("- --report", input: `{"latitude":51,"longitude":2}`)
-      == failure(1, "line 1: longitude isn't allowed here")
-  })
-}
-
-const good_wall = `"type": "wall", "from": [1, 1], "to": [2, 1], "height": 2`
-const good_shed = `"type": "building", "corners": [[1, 1], [2, 1], [2, 3]], "height": 2`
-const good_tree = `"type": "tree", "at": [1, 1], "height": 2, "spread": 3, "leaves": "May"`
-
-// Each replaces `good` with `bad` in an obstacle's fields.
-table Slip     | fields: Str | good: Str          | bad: Str               | message: Str {
-  no_type      | good_wall   | `"type": "wall", ` | ""                     | "type is needed"
-  odd_type     | good_wall   | "wall"             | "hedge"                | "type must be wall, building or tree"
-  two_types    | good_wall   | `"to"`             | `"type": "wall", "to"` | "type appears twice"
-  no_end       | good_wall   | `"to": [2, 1], `   | ""                     | "to is needed"
-  flat         | good_shed   | ": 2"              | ": 0"                  | "height must be from 0.001 m to 40,000 km"
-  quoted       | good_wall   | ": 2"              | `: "2"`                | "height must be a number"
-  two_heights  | good_tree   | ": 2"              | `: 2, "height": 2`     | "height appears twice"
-  null_spread  | good_tree   | "3"                | "null"                 | "spread is null"
-  buried       | good_tree   | "3"                | `3, "crown_base": -1`  | "crown_base can't be negative"
-  half_a_pair  | good_tree   | "May"              | `\ud800`               | "leaves has half of a surrogate pair"
-  short_place  | good_tree   | "[1, 1]"           | "[1]"                  | "at has the wrong number of items"
-  long_place   | good_tree   | "[1, 1]"           | "[1, 1, 1]"            | "at has the wrong number of items"
-  far_east     | good_wall   | "[2, 1]"           | "[1e9, 1]"             | "to (east) must be within 40,000 km"
-  two_corners  | good_shed   | ", [2, 3]"         | ""                     | "corners needs at least 3 corners"
-  odd_corner   | good_shed   | "[1, 1]"           | "1"                    | "corners (corner 1) must be a list"
-  odd_north    | good_shed   | "3"                | "true"                 | "corners (corner 3, north) must be a number"
-  misspelt     | good_wall   | "height"           | "hieght"               | "hieght isn't allowed here. Did you mean height?"
-  unknown      | good_shed   | ": 2"              | `: 2, "colour": 1`     | "colour isn't allowed here"
-  others_field | good_wall   | ": 2"              | `: 2, "spread": 1`     | "spread isn't allowed here"
-  like_a_path  | good_wall   | ": 2"              | `: 2, "a.b[0]": 1`     | `"a.b[0]" isn't allowed here`
-  no_length    | good_wall   | "[2, 1]"           | "[1, 1]"               | "its two ends are the same point"
-  on_spot      | good_shed   | "[1, 1]"           | "[0, 0]"               | "it stands on the spot, so it's unclear which side the spot is on"
-}
-
-type Few = Int where 0 <= it <= 11
-
-// Obstacles have a line each, from line 2. All the others share a name.
-fn garden_around(entry: Str, before: Int, after: Int) -> Text {
-  other: Text = "\{\"name\": \"Other\", {good_wall}}"
-  entries = List.filled(before, other) + ["{entry}"] + List.filled(after, other)
-  "\{\"latitude\": 90, \"obstacles\": [\n{entries.join(",\n")}]}"
-}
-
-fn cafe(fields: Str, is_name_last: Bool) -> Text {
-  name = `"name": "Caf\u00e9 [2]"`
-  if is_name_last { "\{{fields}, {name}}" } else { "\{{name}, {fields}}" }
-}
-
-test "any mistake in an obstacle gives its name, its field and the number that it's listed under" (
-  before: Few,
-  after: Few,
-  is_name_last: Bool,
-  by_name: Bool,
-) with scenarios {
-  set_time_limit(120s)
-  number = before + 1
-  with_tool(() => {
-    mended = garden_around(cafe(good_wall, is_name_last), before, after)
-    listed = run_command("- --report --season Dec", input: mended).stdout
-    expect listed.contains("Without Café [2] ({number}):")
-
-    for slip in Slip.all {
-      entry = cafe(slip.fields.replace(slip.good, slip.bad), is_name_last)
-      broken = garden_around(entry, before, after)
-
-      // An obstacle that's well written but impossible is found later, and has no line.
-      line = if slip is :no_length | :on_spot { "" } else { "line {before + 2}: " }
-      expect run_command(if by_name { "- --by-name" } else { "-" }, input: broken)
-        == failure(1, "{line}obstacle {number} (Café [2]): {slip.message}")
-    }
-  })
-}
-
-fn expect_refused(input: [u8], message: Str) {
-  with_tool(() => { expect run_command("-", input: input) == failure(1, message) })
-}
-
-test "an obstacle with no usable name is known by its number alone" with scenarios {
-  (entry, message) = each<(Text, Text)>(
-    ("\{{good_wall}}", "name is needed"),
-    ("\{{good_wall}, \"name\": \" \"}", "name can't be blank"),
-    ("\{{good_wall}, \"name\": 7}", "name must be a string"),
-    ("\{{good_wall}, \"name\": null}", "name is null"),
-    ("\{{good_wall}, \"name\": \"\\ud800\"}", "name has half of a surrogate pair"),
-    ("\{{good_wall}, \"nam\": \"W\"}", "nam isn't allowed here. Did you mean name?"),
-    (`{"type": "wall", "to": 0, "name": ""}`, "to must be a list"),
-    (`"Wall"`, "must be an object"),
-    ("null", "is null"),
-  )
-
-  expect_refused(garden_around(entry, 2, 1), "line 4: obstacle 3: {message}")
-}
-
-test "an obstacle is still named if the rest of the file has other mistakes" with scenarios {
-  rest = each<Text>(
-    `, {"a": 1, "a": 2}]`,
-    `], "obstacles": [{"name": "Another"}]`,
-    ", " + "[".repeat(500) + "]".repeat(501),
-  )
-
-  expect_refused(
-    each("", "\u{FEFF}") + `{"obstacles": [{"type": "wall", "name": "W", "to": 0}` + rest + "}",
-    "line 1: obstacle 1 (W): to must be a list",
-  )
-}
-
-test "any unknown field is named, with the line that its name is on" with scenarios {
-  (written, shown) = each(
-    ("longitude", "longitude isn't allowed here"),
-    ("Name", "Name isn't allowed here. Did you mean name?"),
-    ("", `"" isn't allowed here`),
-    ("my note", `"my note" isn't allowed here`),
-    (`h\u00f6he`, `"höhe" isn't allowed here`),
-    (`a\"b\nc`, `"a\"b\nc" isn't allowed here`),
-  )
-
-  field = "\n\"{written}\":\n1"
-  if each(false, true) {
-    expect_refused("\{\"latitude\": 0, {field}}", "line 2: {shown}")
-  } else {
-    entry = "\{\"name\": \"W\", {good_wall}, {field}}"
-    expect_refused(garden_around(entry, 1, 1), "line 4: obstacle 2 (W): {shown}")
-  }
-}
-
-test "a field that only looks like an obstacle's isn't blamed on it" with scenarios {
-  expect_refused(
-    `{"obstacles[0].to": 1, "obstacles": [{"name": "W"}]}`,
-    `line 1: "obstacles[0].to" isn't allowed here. Did you mean obstacles?`,
-  )
-}
-
-test "broken JSON and mistakes outside the obstacles are told in the library's words"
-    with scenarios {
-  (input, message) = each<(Text, Text)>(
-    ("", "line 1: must be JSON, but is empty"),
-    ("\{\"latitude\": 1\n", "line 2: must be JSON, but ends too soon"),
-    (
-      garden_around("\{,}", 1, 0),
-      "line 3: must be JSON, but has a syntax error at line 3, column 2",
-    ),
-    ("[]", "line 1: must be an object"),
-    ("\{}", `line 1: "latitude": is needed`),
-    (`{"obstacles": 1}`, `line 1: "obstacles": must be a list`),
-  )
-
-  expect_refused(input, message)
-}
-
 test "by name, a hedge doesn't crowd a wall's number off the chart" with scenarios {
   hedge = List.filled_by(31, step => {
     """
@@ -813,32 +605,10 @@ test "by name, a hedge doesn't crowd a wall's number off the chart" with scenari
   })
 }
 
-fn sail(crown_base: Str) -> Text {
-  """
-    \{"name": "Sail", "latitude": 40, "obstacles": [
-      \{"type": "tree", "name": "Canopy", "at": [0, -2], "height": 3, "spread": 6,
-       "crown_base": {crown_base}, "leaves": "evergreen"}]}
-    """
-}
-
-test "a crown that's too thin to be measured is refused" with scenarios {
-  with_tool(() => {
-    expect run_command("- --days --season Jun", input: sail("2.9999999999999996")) == failure(
-      1,
-      "obstacle 1 (Canopy): crown_base must be below its height by at least half a millimetre (0.0005 m)",
-    )
-  })
-}
-
-test "a crown that's a millimetre deep shades June 15 for 358 minutes" with scenarios {
-  expected = """
-    Sail
-    Season: full sun, 6:53 a day, 3:26 after noon
-    Jun: full sun, 6:53 a day, 3:26 after noon
-      sunny 04:35-09:01 14:59-19:25
-    Without Canopy (1): full sun, 12:51 a day, 6:25 after noon
-
-    """
-
-  prints("- --report --season Jun", sail("2.999"), expected)
+test "by name, a mistake is still reported with the piece's own number" with scenarios {
+  expect_refused(
+    "- --by-name",
+    back_yard.replace("[-3, -6]", "[-3, 5]"),
+    "obstacle 4 (Fence): its two ends are the same point",
+  )
 }

@@ -255,3 +255,18 @@ test "by name, a mistake is still reported with the piece's own number" with sce
     "obstacle 4 (Fence): its two ends are the same point",
   )
 }
+
+test "by name, a mistake that follows two pieces keeps its obstacle's number" with scenarios {
+  input = """
+    \{"latitude": 51.5, "obstacles": [
+      \{"type": "wall", "name": "Fence", "from": [-3, -2], "to": [3, -2], "height": 1.8},
+      \{"type": "wall", "name": "Fence", "from": [-3, -2], "to": [3, -2], "height": 1.8},
+      \{"type": "building", "name": "Shed", "corners": [[4, 0], [7, 0], [7, "3"], [4, 3]], "height": 2.5}]}
+    """
+
+  expect_refused(
+    "- --by-name",
+    input,
+    "line 4: obstacle 3 (Shed): corners (corner 3, north) must be a number",
+  )
+}

@@ -247,6 +247,26 @@ test "a spot that's written is trusted, however far it is from the obstacles" wi
   expect_printed(`- --report --season "Dec, Mar"`, input, expected)
 }
 
+test "a ridge that's exactly 1,000 m away needs no spot" with scenarios {
+  input = """
+    \{"name": "Below the ridge", "latitude": 47, "obstacles": [
+      \{"type": "wall", "name": "Ridge", "from": [-3000, -1000], "to": [4000, -1000], "height": 400}]}
+    """
+
+  expected = """
+    Below the ridge
+    Season: part sun, 4:19 a day, 2:09 after noon
+    Jan: low light, 1:44 a day, 0:52 after noon
+      sunny 11:34-12:26
+    Feb: full sun, 7:09 a day, 3:34 after noon
+      sunny 08:20-15:40
+    Without Ridge (1): full sun, 7:06 a day, 3:33 after noon
+
+    """
+
+  expect_printed("- --report --season Jan-Feb", input, expected)
+}
+
 // An obstacle whose nearest point is this many millimetres from 1,000 m away. Its size and its turn
 // around [0, 0] shouldn't matter.
 data Distant { form: Form, beyond: Millimetres, size: Decimetres, turn: Turn }

@@ -11,6 +11,30 @@ test "a mistake in Brick wall is reported as obstacle 4's" with scenarios {
   )
 }
 
+test "a misspelt field is blamed on an obstacle whose name comes after it" with scenarios {
+  input = """
+    \{"latitude": 51.5, "obstacles": [
+      \{"type": "wall", "name": "Fence", "from": [-3, -2], "to": [3, -2], "height": 1.8},
+      \{"type": "building", "corners": [[4, 0], [7, 0], [7, 3], [4, 3]], "hieght": 2.5, "name": "Shed"}]}
+    """
+
+  expect_refused(
+    "-",
+    input,
+    "line 3: obstacle 2 (Shed): hieght isn't allowed here. Did you mean height?",
+  )
+}
+
+test "a spot that's inside a building is reported with no line" with scenarios {
+  input = """
+    \{"latitude": 51.5, "spot": [5, 1], "obstacles": [
+      \{"type": "wall", "name": "Fence", "from": [-3, -2], "to": [3, -2], "height": 1.8},
+      \{"type": "building", "name": "Shed", "corners": [[4, 0], [7, 0], [7, 3], [4, 3]], "height": 2.5}]}
+    """
+
+  expect_refused("- --days", input, "obstacle 2 (Shed): the spot is inside it")
+}
+
 const good_wall = `"type": "wall", "from": [1, 1], "to": [2, 1], "height": 2`
 const good_shed = `"type": "building", "corners": [[1, 1], [2, 1], [2, 3]], "height": 2`
 const good_tree = `"type": "tree", "at": [1, 1], "height": 2, "spread": 3, "leaves": "May"`
@@ -160,4 +184,12 @@ test "broken JSON and mistakes outside the obstacles are told in the library's w
   )
 
   expect_refused("-", input, message)
+}
+
+test "a syntax error keeps the library's words, though they give its line again" with scenarios {
+  expect_refused(
+    "- --report",
+    "\{\"latitude\": 51.5,\n}\n",
+    "line 2: must be JSON, but has a syntax error at line 2, column 1",
+  )
 }

@@ -150,3 +150,55 @@ test "a report covers the year by default, with midnight sun and polar night" wi
 
   expect_printed("- --report", input, expected)
 }
+
+test "a cloister on a map grid leaves out its courtyard" with scenarios {
+  input = """
+    \{"name": "Cloister garth", "latitude": 43.8, "spot": [530001, 180002], "obstacles": [
+      \{"type": "building", "name": "Cloister",
+       "corners": [[529991, 179991], [530009, 179991], [530009, 180009], [529991, 180009], [529991, 179991],
+                   [529995, 179995], [529995, 180005], [530005, 180005], [530005, 179995], [529995, 179995]],
+       "height": 4.5},
+      \{"type": "tree", "name": "Quince", "at": [529998, 179999], "height": 4, "spread": 3,
+       "leaves": "Apr-Oct"}]}
+    """
+
+  expected = """
+    Cloister garth
+    Season: part shade, 3:43 a day, 2:01 after noon
+    Mar: part sun, 4:13 a day, 2:06 after noon
+      sunny 09:53-13:19
+      dappled 13:19-14:50
+    Jun: full sun, 7:03 a day, 4:01 after noon
+      sunny 08:58-16:02
+    Dec: low light, 0:00 a day, 0:00 after noon
+    Without Cloister (1): full sun, 9:24 a day, 4:31 after noon
+    Without Quince (2): part shade, 3:58 a day, 2:16 after noon
+
+    """
+
+  expect_printed(`- --report --season "Mar, Jun, Dec"`, input, expected)
+}
+
+test "a spot under a tree is dappled once the leaves fall" with scenarios {
+  input = """
+    \{"name": "Under the flame tree", "latitude": -12.5, "obstacles": [
+      \{"type": "tree", "name": "Flame tree", "at": [0, 0], "height": 9, "spread": 12, "crown_base": 3,
+       "leaves": "Oct-Jun"},
+      \{"type": "wall", "name": "Screen", "from": [-4, -3], "to": [-4, 6], "height": 2.5}]}
+    """
+
+  expected = """
+    Under the flame tree
+    Season: part sun, 4:56 a day, 1:47 after noon
+    Jun: part shade, 3:47 a day, 1:12 after noon
+      sunny 06:22-09:43 14:17-15:31
+    Jul: full sun, 6:03 a day, 2:20 after noon
+      sunny 06:20-09:36 14:24-15:33
+      dappled 09:36-14:24
+    Without Flame tree (1): full sun, 8:26 a day, 3:32 after noon
+    Without Screen (2): full sun, 6:19 a day, 3:09 after noon
+
+    """
+
+  expect_printed("- --report --season june-July", input, expected)
+}

@@ -19,6 +19,16 @@ test "a report can be saved" with scenarios {
   })
 }
 
+test "a report replaces an earlier one" with scenarios {
+  with_tool(() => {
+    write_file("lawn.json", "\{\"name\": \"Lawn\", \"latitude\": 40}\n")
+    write_file("report.txt", "An earlier report\n")
+    command = "lawn.json --report --season Jun"
+    expect run_command("{command} -o report.txt") == CommandResult {}
+    expect read_file("report.txt") == run_command(command).stdout
+  })
+}
+
 test "a file that can't be written exits with 3" with scenarios {
   with_tool(() => {
     expect run_command("equator.json -o x/y") == failure(3, `"x/y": no such file or folder`)

@@ -1,4 +1,5 @@
 import ./calendar { whole_year }
+import ./garden_file
 import ./samples { london }
 
 test "a class starts exactly at its hours, and half a minute less in a year misses it" {
@@ -37,7 +38,7 @@ test "a season is averaged over its days, and not over its months" {
 
 test "the rating without an obstacle is the one that the garden gets once it's removed" {
   set_time_limit(120s)
-  plan = Garden { ..garden.read(london), latitude: each(51.5, -20.0) }
+  plan = Garden { ..garden_file.read(london), latitude: each(51.5, -20.0) }
   season = each(whole_year, Season { months: [:nov, :apr] })
   for index, promised in rate_season(plan, season).whole.without {
     cleared = Garden("", plan.latitude, plan.obstacles[..index] + plan.obstacles[index + 1..])

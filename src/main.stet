@@ -4,7 +4,8 @@ import json
 import system
 import ./calendar { Season, whole_year }
 import ./encoding { byte_order_mark, max_char_bytes }
-import ./garden { BadObstacle, Garden, SpotNeeded }
+import ./garden { Garden }
+import ./garden_file { BadObstacle, SpotNeeded }
 import ./mistakes
 import ./page
 import ./report
@@ -39,7 +40,7 @@ fn read_source(file: cli.FileOrDash) -> List<u8> {
 }
 
 fn read_garden(source: [u8]) -> Garden {
-  garden.read(source) catch e {
+  garden_file.read(source) catch e {
     fail Failure.bad_garden(match e {
       BadObstacle(bad) => "{mistakes.obstacle_title(bad.number, bad.name)}: {bad.problem.message}"
       SpotNeeded(_) => "spot is needed, since no obstacle comes within 1,000 m of [0, 0]"

@@ -1,3 +1,4 @@
+import ./garden_file
 import ./samples { london, screen }
 import ./shapes { Panel, Point }
 
@@ -28,7 +29,7 @@ test "the midnight sun's spells don't join over midnight" {
 }
 
 test "each day's spells add up to its minutes in the year's survey" {
-  plan = Garden { ..garden.read(london), latitude: each(51.5, -20.0, 69.6, -90.0) }
+  plan = Garden { ..garden_file.read(london), latitude: each(51.5, -20.0, 69.6, -90.0) }
   for day in year.survey_year(plan).months.flat_map(month => month.days) {
     found = on_date(plan, day.date)
     totals =

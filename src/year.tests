@@ -1,4 +1,5 @@
 import ./calendar { whole_year }
+import ./garden_file
 import ./samples { london }
 
 test "an open spot gets sun for about half of the year, anywhere on Earth" {
@@ -19,7 +20,7 @@ fn difference(with_it: Tally, without_it: Tally) -> Credit {
 
 test "each credit, for a month, a season or the year, is what a survey without that obstacle finds" {
   set_time_limit(120s)
-  plan = Garden { ..garden.read(london), latitude: each(51.5, -20.0) }
+  plan = Garden { ..garden_file.read(london), latitude: each(51.5, -20.0) }
   whole = survey_year(plan)
   winter = Season { months: [:nov, :dec, :jan, :apr] }
   for index in 0..plan.obstacles.size {
@@ -39,7 +40,7 @@ test "by name, the days are the same, and a line's credit is what removing all i
   set_time_limit(120s)
 
   // The two trees of the hedge overlap, and the fence hides part of each.
-  plan = garden.read("""
+  plan = garden_file.read("""
     \{"latitude": 50, "obstacles": [
       \{"type": "tree", "name": "Hedge", "at": [-1, -4], "height": 5, "spread": 4, "leaves": "May-Oct"},
       \{"type": "wall", "name": "Fence", "from": [-3, -3], "to": [3, -3], "height": 1.5},

@@ -1,4 +1,4 @@
-// Reads and checks a garden file.
+// Reads a garden file, and decides whether to refuse it. mistakes.stet words the refusal.
 import json { Json }
 import ./calendar { Month }
 import ./garden { Garden }
@@ -7,25 +7,34 @@ import ./shapes { Crown, Panel, Point, millimetre }
 import ./sun { Latitude }
 import ./vector { Vector }
 
-pub table Problem    | message: Str {
-  wall_has_no_length | "its two ends are the same point"
-  touches_spot       | "it stands on the spot, so it's unclear which side the spot is on"
-  surrounds_spot     | "the spot is inside it"
-  sides_cross        | "its sides cross, so list its corners in order around it"
-  crown_too_high     | "crown_base must be below its height by at least half a millimetre (0.0005 m)"
-  unknown_leaves     | `leaves must be months such as "May-Oct", or "evergreen", or "never"`
-}
+pub type Mistake =
+  // It isn't JSON, or doesn't fit the types below.
+  | bad_json(json.Error)
+  // Obstacles are numbered from 1, in the file's order.
+  | bad_obstacle(number: Int, name: Text, problem: Problem)
+  // The spot was left out, and [0, 0] is too far from the obstacles to have been meant.
+  | spot_needed
 
-// Obstacles are numbered from 1, in the file's order.
-pub data BadObstacle { number: Int, name: Text, problem: Problem }
+// What can be wrong with an obstacle whose fields all fit their types.
+pub type Problem =
+  | wall_has_no_length
+  | touches_spot
+  | surrounds_spot
+  | sides_cross
+  | crown_too_thin  // This includes a crown whose base is above its top.
+  | unknown_leaves
 
-// The spot was left out, and [0, 0] is too far from the obstacles to have been meant.
-pub data SpotNeeded {}
+// If the spot is left out, some obstacle has to be this near to [0, 0].
+pub const nearby_metres = 1000
+
+// A far thinner crown is lost to rounding.
+pub const thinnest_crown = millimetre / 2.0
 
 // Lengths run from a millimetre to once around the Earth, which keeps the geometry within what
 // floats can hold, and leaves room for map grid coordinates.
 const around_earth = 40_000_000.0
 
+// The JSON library tests these as it reads, and gives their words as its error's reason.
 type Coordinate = F64 where -around_earth <= it <= around_earth, "must be within 40,000 km"
 type Length = F64 where millimetre <= it <= around_earth, "must be from 0.001 m to 40,000 km"
 type Clearance = F64 where 0.0 <= it, "can't be negative"
@@ -59,26 +68,31 @@ data Tree {
 }
 
 pub fn read(source: [u8]) -> Garden {
-  file = json.decode_strict<GardenFile>(source, accepts_non_finite: false)
+  file = json.decode_strict<GardenFile>(source, accepts_non_finite: false) catch error {
+    fail Mistake.bad_json(error)
+  }
+
   spot: Position = file.spot else [0.0, 0.0]
   var obstacles = List<Obstacle>()
   for index, entry in file.obstacles {
     obstacle = entry.obstacle(spot) catch problem {
-      fail BadObstacle { number: index + 1, name: entry.name(), problem }
+      fail Mistake.bad_obstacle(index + 1, entry.name(), problem)
     }
 
     obstacles.push(obstacle)
   }
 
   if file.spot is none and not obstacles.is_empty() and not obstacles.any(is_nearby) {
-    fail SpotNeeded {}
+    fail Mistake.spot_needed
   }
 
   Garden(file.name, file.latitude, obstacles)
 }
 
-// Exactly 1,000 m is within, though rounding can make it seem a little more.
-fn is_nearby(obstacle: Obstacle) -> Bool { obstacle.shape.is_nearer_than(1000.0 + 1e-7) }
+// The limit itself is within, though rounding can make it seem a little more.
+fn is_nearby(obstacle: Obstacle) -> Bool {
+  obstacle.shape.is_nearer_than(F64(nearby_metres) + 1e-7)
+}
 
 fn Entry.name(self) -> Str {
   match self {
@@ -125,10 +139,10 @@ fn Building.sides(self, spot: Position) -> List<Panel> {
 fn Tree.crown(self, spot: Position) -> Crown {
   base: F64 = @crown_base else (@height / 3.0)
 
-  // A far thinner crown is lost to rounding. One that's written at exactly the limit is allowed,
-  // though 2 - 1.9995 comes out a little under it.
+  // A crown that's written at exactly the limit is allowed, though 2 - 1.9995 comes out a little
+  // under it.
   rounding = @height * F64.epsilon()
-  if @height - base < millimetre / 2.0 - rounding { fail Problem.crown_too_high }
+  if @height - base < thinnest_crown - rounding { fail Problem.crown_too_thin }
 
   Point { east, north } = seen_from(spot, @at)
   half_height = (@height - base) / 2.0

@@ -71,65 +71,56 @@ test "a concave building is refused just when the spot is in it or on it" {
       if is_outside {
         expect read(source) succeeds
       } else if is_inside {
-        expect read(source) fails BadObstacle { problem: :surrounds_spot, .. }
+        expect read(source) fails :bad_obstacle(_, _, :surrounds_spot)
       } else {
-        expect read(source) fails BadObstacle { problem: :touches_spot, .. }
+        expect read(source) fails :bad_obstacle(_, _, :touches_spot)
       }
     }
   }
 }
 
 test "an impossible obstacle is refused" {
-  expect wall(`"from": [1, 1], "to": [1, 1]`) fails BadObstacle {
-    number: 1,
-    name: "W",
-    problem: :wall_has_no_length,
-  }
-
-  expect wall(`"from": [9.7, 19.9], "to": [10.6, 20.2]`) fails BadObstacle {
-    problem: :touches_spot,
-    ..,
-  }
-
-  expect building("[[10,20],[12,20],[12,22]]") fails BadObstacle { problem: :touches_spot, .. }
-  expect building("[[0,0],[30,0],[10,40]]") fails BadObstacle { problem: :surrounds_spot, .. }
-  expect building("[[0,0],[2,0],[0,2],[2,2]]") fails BadObstacle { problem: :sides_cross, .. }
-  expect tree(`"leaves": "May", "crown_base": 9`) fails BadObstacle { problem: :crown_too_high, .. }
-  expect tree(`"leaves": "summer"`) fails BadObstacle { problem: :unknown_leaves, .. }
+  expect wall(`"from": [1, 1], "to": [1, 1]`) fails :bad_obstacle(1, "W", :wall_has_no_length)
+  expect wall(`"from": [9.7, 19.9], "to": [10.6, 20.2]`) fails :bad_obstacle(_, _, :touches_spot)
+  expect building("[[10,20],[12,20],[12,22]]") fails :bad_obstacle(_, _, :touches_spot)
+  expect building("[[0,0],[30,0],[10,40]]") fails :bad_obstacle(_, _, :surrounds_spot)
+  expect building("[[0,0],[2,0],[0,2],[2,2]]") fails :bad_obstacle(_, _, :sides_cross)
+  expect tree(`"leaves": "May", "crown_base": 9`) fails :bad_obstacle(_, _, :crown_too_thin)
+  expect tree(`"leaves": "summer"`) fails :bad_obstacle(_, _, :unknown_leaves)
 }
 
 test "a number out of range, a missing field or a misspelled one is refused" {
-  expect read(each(`{"latitude": 90.1}`, `{"latitude": "NaN"}`, "\{}")) fails json.Error {
+  expect read(each(`{"latitude": 90.1}`, `{"latitude": "NaN"}`, "\{}")) fails :bad_json(json.Error {
     path: "latitude",
     ..,
-  }
+  })
 
-  expect read(`{"latitude": 0, "spot": [1e300, 0]}`) fails json.Error { path: "spot[0]", .. }
-  expect building("[[0,0],[1,1]]") fails json.Error { path: "obstacles[0].corners", .. }
-  expect tree(`"crown_base": 1`) fails json.Error { path: "obstacles[0].leaves", .. }
-  expect tree(`"leaves": "May", "crown_base": -1`) fails json.Error {
+  expect read(`{"latitude": 0, "spot": [1e300, 0]}`) fails :bad_json(json.Error {
+    path: "spot[0]",
+    ..,
+  })
+
+  expect building("[[0,0],[1,1]]") fails :bad_json(json.Error { path: "obstacles[0].corners", .. })
+  expect tree(`"crown_base": 1`) fails :bad_json(json.Error { path: "obstacles[0].leaves", .. })
+  expect tree(`"leaves": "May", "crown_base": -1`) fails :bad_json(json.Error {
     path: "obstacles[0].crown_base",
     ..,
-  }
+  })
 
-  expect tree(`"leaves": "May", "crownbase": 1`) fails json.Error {
+  expect tree(`"leaves": "May", "crownbase": 1`) fails :bad_json(json.Error {
     path: "obstacles[0].crownbase",
     ..,
-  }
+  })
 }
 
 test "a building's sides may not cross at one of its corners, or go around it twice" {
   // This is an L with its corners out of order. Its second side runs through its last corner.
-  expect building("[[0,0],[6,0],[0,6],[3,6],[6,3],[3,3]]") fails BadObstacle {
-    problem: :sides_cross,
-    ..,
-  }
+  expect building("[[0,0],[6,0],[0,6],[3,6],[6,3],[3,3]]") fails :bad_obstacle(_, _, :sides_cross)
 
   // The spot is inside this one.
-  expect building("[[0,0],[30,0],[10,40],[0,0],[30,0],[10,40]]") fails BadObstacle {
-    problem: :sides_cross,
-    ..,
-  }
+  expect building("[[0,0],[30,0],[10,40],[0,0],[30,0],[10,40]]") fails :bad_obstacle(
+    _, _, :sides_cross,
+  )
 }
 
 // How many times a walk along the corners goes around a place, found by adding up angles.
@@ -172,7 +163,7 @@ fn sides_cross_midway(corners: [(Int, Int)]) -> Bool {
 fn expect_refused_just_if_crossed(corners: [(Int, Int)]) {
   listed = "[" + corners.map(((east, north)) => "[{east}, {north}]").join(", ") + "]"
   if sides_cross_midway(corners) or not is_in_order(corners) {
-    expect building(listed) fails BadObstacle { problem: :sides_cross, .. }
+    expect building(listed) fails :bad_obstacle(_, _, :sides_cross)
   } else {
     expect building(listed) succeeds
   }
@@ -311,7 +302,7 @@ fn expect_spot_needed_just_if_far(obstacles: [Distant]) {
   written = read(`{"spot": [0, 0], ` + rest)
   is_far = not obstacles.is_empty() and obstacles.all(obstacle => obstacle.beyond > 0)
   if is_far {
-    expect read("\{" + rest) fails SpotNeeded {}
+    expect read("\{" + rest) fails :spot_needed
   } else {
     expect read("\{" + rest) == written
   }
@@ -331,7 +322,7 @@ test "exactly 1,000 m is within, whatever the rounding, and a millimetre more is
 }
 
 test "a spot of null isn't a spot that's left out" {
-  expect read(`{"latitude": 0, "spot": null}`) fails json.Error { path: "spot", .. }
+  expect read(`{"latitude": 0, "spot": null}`) fails :bad_json(json.Error { path: "spot", .. })
 }
 
 fn sail(crown_base: Str) -> Text {
@@ -391,7 +382,7 @@ test "a crown of any depth is either refused or casts the right shade" (size: He
   suns = sun.daylight(40.0, calendar.Date { month: :jun, day: 15 })
   for halvings in 0..=53 {
     base = height - height * 0.5.powi(halvings)
-    crown = canopy(height, "{base}") catch BadObstacle { problem: :crown_too_high, .. } { continue }
+    crown = canopy(height, "{base}") catch :bad_obstacle(_, _, :crown_too_thin) { continue }
     expect suns.count(toward => crown.shape.hides(toward))
       == suns.count(toward => canopy_shades_spot(height, base, toward))
   }
@@ -405,7 +396,7 @@ fn expect_half_millimetre_is_limit(size: HeightInMillimetres) {
     if micrometres_deep == 500 {
       expect canopy(height, base) succeeds
     } else {
-      expect canopy(height, base) fails BadObstacle { problem: :crown_too_high, .. }
+      expect canopy(height, base) fails :bad_obstacle(_, _, :crown_too_thin)
     }
   }
 }

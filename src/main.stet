@@ -1,11 +1,10 @@
 import cli
 import io
-import json
 import system
 import ./calendar { Season, whole_year }
 import ./encoding { byte_order_mark, max_char_bytes }
 import ./garden { Garden }
-import ./garden_file { BadObstacle, SpotNeeded }
+import ./garden_file
 import ./mistakes
 import ./page
 import ./report
@@ -40,12 +39,8 @@ fn read_source(file: cli.FileOrDash) -> List<u8> {
 }
 
 fn read_garden(source: [u8]) -> Garden {
-  garden_file.read(source) catch e {
-    fail Failure.bad_garden(match e {
-      BadObstacle(bad) => "{mistakes.obstacle_title(bad.number, bad.name)}: {bad.problem.message}"
-      SpotNeeded(_) => "spot is needed, since no obstacle comes within 1,000 m of [0, 0]"
-      json.Error(error) => mistakes.describe(error, source)
-    })
+  garden_file.read(source) catch mistake {
+    fail Failure.bad_garden(mistakes.describe(mistake, source))
   }
 }
 

@@ -1,8 +1,7 @@
 // The options and exit codes, and the helpers with which any test can run the real main on a
 // simulated machine.
-import tasks
 import server/scenarios { CommandResult, read_file, run_command, start_command }
-import ./samples { equator, london }
+import ./samples { equator }
 
 // The machine starts with one file, equator.json.
 pub fn with_tool(scene: fn()) {
@@ -60,17 +59,6 @@ test "a bad garden exits with 1, says where it's wrong and saves nothing" with s
       == failure(1, "line 3: obstacle 2 (Teak): height must be from 0.001 m to 40,000 km")
     expect read_file("result") is none
   })
-}
-
-// Changes one byte of a valid garden, or truncates it there.
-test "a damaged garden is read or refused, with no panic or hang" (position: u16, new_byte: u8?) {
-  var input = copy london
-  index = Int(position) % input.size
-  if new_byte is some(byte) { input[index] = byte } else { input.truncate(index) }
-  _ = tasks.isolated(
-    limits: tasks.Limits { cpu: :total(1s), memory: 1 << 28 },
-    () => read_garden(input).obstacles.size catch _ { 0 },
-  )
 }
 
 test "a reader that goes away ends the tool with 141" with scenarios {

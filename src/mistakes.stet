@@ -1,17 +1,38 @@
-// Words a mistake in a garden file for the person who wrote it. The JSON library counts from 0, and
-// leaves out names that may be private.
+// Words each mistake in a garden file for the person who wrote it.
 import json { Node }
 import scan
+import ./garden_file { Mistake, Problem, nearby_metres, thinnest_crown }
 
-const not_allowed = " isn't allowed here"
+pub fn describe(mistake: Mistake, source: [u8]) -> Text {
+  match mistake {
+    :bad_json(error) =>
+      describe_unknown_field(error, source) else describe_json_error(error, source)
+    :bad_obstacle(number, name, problem) =>
+      "{obstacle_title(number, name)}: {describe_problem(problem)}"
+    :spot_needed =>
+      "spot is needed, since no obstacle comes within {nearby_metres.with_commas()} m of [0, 0]"
+  }
+}
 
-pub fn obstacle_title(number: Int, name: Text?) -> Text {
+fn describe_problem(problem: Problem) -> Text {
+  match problem {
+    :wall_has_no_length => "its two ends are the same point"
+    :touches_spot => "it stands on the spot, so it's unclear which side the spot is on"
+    :surrounds_spot => "the spot is inside it"
+    :sides_cross => "its sides cross, so list its corners in order around it"
+    :crown_too_thin =>
+      "crown_base must be below its height by at least half a millimetre ({thinnest_crown} m)"
+    :unknown_leaves => `leaves must be months such as "May-Oct", or "evergreen", or "never"`
+  }
+}
+
+fn obstacle_title(number: Int, name: Text?) -> Text {
   if name is some(known) { "obstacle {number} ({known})" } else { "obstacle {number}" }
 }
 
-pub fn describe(error: json.Error, source: [u8]) -> Text {
-  if describe_unknown_field(error, source) is some(message) { return message }
-
+// The JSON library counts obstacles from 0 and doesn't name them, so an error inside one is
+// reworded. Any other keeps the library's words.
+fn describe_json_error(error: json.Error, source: [u8]) -> Text {
   offset = error.offset else return "{error}"
   line = scan.position(source.utf8_lossy(), offset).line
   (index, field) = split_path(error.path) else return "line {line}: {error}"
@@ -19,17 +40,24 @@ pub fn describe(error: json.Error, source: [u8]) -> Text {
   "line {line}: {title_in(source, index)}: {subject}{error.reason}"
 }
 
-// Only its reason tells such an error apart, as in "line 4: … isn't allowed here. Did you mean to?"
+const not_allowed = " isn't allowed here"
+
+// The library leaves out an unknown field's name, in case it's private. Only its reason tells such
+// an error apart, as in "line 4: the name at column 9 isn't allowed here. Did you mean to?"
 fn describe_unknown_field(error: json.Error, source: [u8]) -> Text? {
   reason = "{error.reason}"
   (start, some(hint)) = reason.cut_text(not_allowed) else return none
-  line = start.cut(':').0
+
+  // The error's offset is that of the field's value, which may be on a later line. Only the reason
+  // has the line that its name is on.
+  name_line = start.cut(':').0
 
   // The field's own name may look like a path, but the logged path stops just before it.
   owner = error.logged_path()
-  (index, _) = split_path(owner) else return "{line}: {quote_if_odd(error.path)}{not_allowed}{hint}"
+  (index, _) =
+    split_path(owner) else return "{name_line}: {quote_if_odd(error.path)}{not_allowed}{hint}"
   field = quote_if_odd(error.path.trim_prefix("{owner}."))
-  "{line}: {title_in(source, index)}: {field}{not_allowed}{hint}"
+  "{name_line}: {title_in(source, index)}: {field}{not_allowed}{hint}"
 }
 
 // A path has a field's name as it's written, with its escapes.

@@ -1,4 +1,5 @@
 // The message that each mistake in a garden gets.
+import tasks
 import server/scenarios { run_command }
 import ./main { expect_refused, failure, with_tool }
 import ./samples { london }
@@ -191,5 +192,16 @@ test "a syntax error keeps the library's words, though they give its line again"
     "- --report",
     "\{\"latitude\": 51.5,\n}\n",
     "line 2: must be JSON, but has a syntax error at line 2, column 1",
+  )
+}
+
+// Changes one byte of a valid garden, or truncates it there.
+test "a damaged garden is read or refused, with no panic or hang" (position: u16, new_byte: u8?) {
+  var input = copy london
+  index = Int(position) % input.size
+  if new_byte is some(byte) { input[index] = byte } else { input.truncate(index) }
+  _ = tasks.isolated(
+    limits: tasks.Limits { cpu: :total(1s), memory: 1 << 28 },
+    () => garden_file.read(input).obstacles.size catch mistake { describe(mistake, input).size },
   )
 }

@@ -2,9 +2,9 @@
 import ./calendar { Date, Month, Season, dates_in, dates_in_months, dates_in_season }
 import ./garden { Garden }
 import ./light { Obstacle }
-import ./month_bars { hours_and_minutes }
 import ./sun { Latitude, suns_around_clock }
 import ./survey { Survey, minutes_of }
+import ./time_text { hours_and_minutes }
 import ./vector { Vector }
 
 pub const lowest_altitude = 10.0

@@ -5,6 +5,7 @@ import ./light { Light }
 import ./sky_chart
 import ./survey { Tally }
 import ./svg { Pixel }
+import ./time_text { hours_and_minutes }
 import ./year { MonthSurvey, Year }
 
 // The edges of the column that's beside the sky chart.
@@ -22,10 +23,6 @@ const bar_width = 260.0
 // The right edges of the columns of figures.
 const per_day_column = 1346.0
 const total_columns = [1422.0, 1488.0, 1554.0, right]
-
-pub fn hours_and_minutes(minutes: Int) -> Text {
-  "{(minutes / 60).with_commas()}:{(minutes % 60).zero_pad(2)}"
-}
 
 pub fn draw(year: Year) -> Html {
   hours = scale_hours(year)

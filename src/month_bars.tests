@@ -1,9 +1,6 @@
 import ./svg_words { words_in }
 import ./garden { Garden }
 
-expect hours_and_minutes(5) == "0:05"
-expect hours_and_minutes(262_800) == "4,380:00"
-
 test "a row stacks its bars to scale, and gives the exact totals" {
   row = draw_row("Apr", Tally { sunny: 7215, dappled: 3585, shaded: 10_800 }, 30, 12, 100.0).text()
   expect words_in(row) == ["Apr", "4:01", "120:15", "59:45", "180:00", "360:00"]

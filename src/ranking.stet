@@ -4,10 +4,11 @@ import unicode
 import ./calendar { Month }
 import ./garden { Garden }
 import ./light { Kind }
-import ./month_bars { hours_and_minutes, left, right }
+import ./month_bars { left, right }
 import ./sky_chart
 import ./survey { Credit, Tally, takes_most, worth }
 import ./svg { Pixel }
+import ./time_text { duration, hours_and_minutes }
 
 const top = month_bars.bottom + 48.0
 const first_row = top + 104.0
@@ -126,8 +127,6 @@ fn light_minutes(credit: Credit) -> Int {
 
   credit.half_minutes() / 2
 }
-
-fn duration(minutes: Int) -> Text { "{(minutes / 60).with_commas()} h {minutes % 60} min" }
 
 pub fn draw(garden: Garden, credits: [Credit], tally: Tally, period: Period) -> Html {
   names = List.filled_by(garden.lines.count(), line => garden.first_piece(line).name)

@@ -5,6 +5,7 @@ import ./growing { Rating }
 import ./light { Light }
 import ./sky_chart
 import ./spells
+import ./time_text { time_of_day }
 
 pub fn write(garden: Garden, season: Season) -> Text {
   // Each line is worded from the true rating of what it names.
@@ -60,16 +61,12 @@ fn spell_lines(garden: Garden, month: Month) -> Text {
   for light in [Light.sunny, Light.dappled] {
     times = found
       .filter(spell => spell.light == light)
-      .map(spell => "{clock(spell.first)}-{clock(spell.end())}")
+      .map(spell => "{time_of_day(spell.first)}-{time_of_day(spell.end())}")
     if not times.is_empty() { lines.add("  {light.name} {times.join(" ")}\n") }
   }
 
   lines
 }
-
-fn clock(minute: Int) -> Text { "{(minute / 60).zero_pad(2)}:{(minute % 60).zero_pad(2)}" }
-
-expect [0, 545, 1440].map(clock) == ["00:00", "09:05", "24:00"]
 
 fn on_one_line(name: Str) -> Text {
   var line = ""

@@ -44,6 +44,11 @@ pub fn Month.dates(self) -> List<Date> {
   List.filled_by(@days, index => Date { month: self, day: index + 1 })
 }
 
+// The date that stands for a month, in the chart's arcs and the report's spells. Arcs for the usual
+// 21st would lie on one another in pairs, such as April's and August's, though their leaves differ.
+// Those for the 15th are all apart, and two are within a week of a solstice.
+pub fn Month.sample_date(self) -> Date { Date { month: self, day: 15 } }
+
 // January 1 is day 1.
 pub fn Date.day_of_year(self) -> Int { Month.all[..Int(@month)].sum(month => month.days) + @day }
 

@@ -147,7 +147,7 @@ fn hour_places(latitude: Latitude, hour: Int) -> List<Pixel> {
 // different halves of the year. If the sun doesn't set, or there's no room, the name goes on the
 // arc.
 fn month_places(latitude: Latitude, month: Month) -> List<Pixel> {
-  var suns = sun.daylight(latitude, sky_chart.charted_day(month))
+  var suns = sun.daylight(latitude, month.sample_date())
   if Int(month) >= 6 { suns.reverse() }
   end = suns.first() else return []
   on_arc = suns[suns.size / 8..].chunks(10).map(chunk => pixel(chunk[0]))

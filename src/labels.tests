@@ -16,7 +16,7 @@ test "every arc is named, at every latitude" {
     latitude = F64(degrees)
     drawn = draw(Garden("", latitude, []), [])
     for month in Month.all {
-      has_arc = not sun.daylight(latitude, sky_chart.charted_day(month)).is_empty()
+      has_arc = not sun.daylight(latitude, month.sample_date()).is_empty()
       expect drawn.text().contains(">{month.short_title()}<") == has_arc
     }
   }

@@ -3,7 +3,6 @@ import ./calendar { Month, Season, dates_in, dates_in_season }
 import ./garden { Garden }
 import ./growing { Rating }
 import ./light { Light }
-import ./sky_chart
 import ./spells
 import ./time_text { time_of_day }
 
@@ -56,7 +55,7 @@ fn obstacle_line(name: Str, number: Int, piece_count: Int, rating: Rating) -> Te
 }
 
 fn spell_lines(garden: Garden, month: Month) -> Text {
-  found = spells.on_date(garden, sky_chart.charted_day(month))
+  found = spells.on_date(garden, month.sample_date())
   var lines = ""
   for light in [Light.sunny, Light.dappled] {
     times = found

@@ -1,6 +1,6 @@
 // The circular chart: obstacles, and over them the sun's arcs and hour lines.
 import markup
-import ./calendar { Date, Month }
+import ./calendar { Month }
 import ./garden { Garden }
 import ./light { Kind, Light, Obstacle }
 import ./projection { Mark }
@@ -91,12 +91,8 @@ fn thinned(curve: [Vector], step: Int) -> List<Pixel> {
   curve.chunks(step).map(chunk => pixel(chunk[0])) + [pixel(curve[curve.size - 1])]
 }
 
-// Arcs for the usual 21st would lie on one another in pairs, such as April's and August's, though
-// their leaves differ. Those for the 15th are all apart, and two are within a week of a solstice.
-pub fn charted_day(month: Month) -> Date { Date { month, day: 15 } }
-
 fn draw_arc(garden: Garden, month: Month) -> Html {
-  date = charted_day(month)
+  date = month.sample_date()
   suns = sun.daylight(garden.latitude, date)
   strokes = spells.find(garden.obstacles, month, suns).map(spell => {
     // Each spell is drawn up to the start of the next, to leave no gap.

@@ -16,7 +16,7 @@ test "there are hour lines and arcs only where the sun is up" {
 }
 
 test "no two arcs lie on one another" {
-  declinations = Month.all.map(month => sun.declination(charted_day(month))).sorted_by(it => it)
+  declinations = Month.all.map(month => sun.declination(month.sample_date())).sorted_by(it => it)
   for index in 1..12 { expect declinations[index] - declinations[index - 1] > 1.5 }
 }
 

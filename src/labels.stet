@@ -2,6 +2,7 @@
 import markup
 import ./calendar { Month }
 import ./garden { Garden }
+import ./palette
 import ./projection
 import ./shapes { Crown, Panel, Shape }
 import ./sky_chart { beyond_rim, pixel }
@@ -82,7 +83,7 @@ fn Labels.number_piece(edit self, garden: Garden, index: Int) -> Bool {
   obstacle = garden.obstacles[index]
   number = garden.lines.number(garden.lines.line_of[index])
   badge = Label {
-    face: :badge(sky_chart.colour_class(obstacle.kind), number),
+    face: :badge(palette.colour_class(obstacle.kind), number),
     places: badge_places(obstacle.shape),
   }
 

@@ -2,15 +2,12 @@
 import markup
 import ./calendar { whole_year }
 import ./light { Light }
-import ./sky_chart
+import ./palette
+import ./side_column { left, right }
 import ./survey { Tally }
 import ./svg { Pixel }
 import ./time_text { hours_and_minutes }
 import ./year { MonthSurvey, Year }
-
-// The edges of the column that's beside the sky chart.
-pub const left = 980.0
-pub const right = 1620.0
 
 const top = 136.0
 const first_row = top + 78.0
@@ -51,7 +48,7 @@ fn draw_heading() -> Html {
   for index, light in Light.all {
     x = right - 300.0 + 104.0 * F64(index)
     parts.push(svg.bar(light.name, x, top - 3.0, 26.0, 10.0))
-    parts.push(sky_chart.draw_stroke(light, [
+    parts.push(palette.draw_stroke(light, [
       Pixel { x, y: top + 8.0 },
       Pixel { x: x + 26.0, y: top + 8.0 },
     ]))

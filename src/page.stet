@@ -5,8 +5,9 @@ import ./calendar { Season, dates_in_season, whole_year }
 import ./garden { Garden }
 import ./growing
 import ./labels
-import ./month_bars { left, right }
+import ./month_bars
 import ./ranking { Period }
+import ./side_column { left, right }
 import ./sky_chart
 import ./sun { Latitude }
 import ./survey

@@ -4,8 +4,9 @@ import unicode
 import ./calendar { Month }
 import ./garden { Garden }
 import ./light { Kind }
-import ./month_bars { left, right }
-import ./sky_chart
+import ./month_bars
+import ./palette
+import ./side_column { left, right }
 import ./survey { Credit, Tally, takes_most, worth }
 import ./svg { Pixel }
 import ./time_text { duration, hours_and_minutes }
@@ -179,7 +180,7 @@ fn draw_column_titles(period: Period) -> Html {
 fn draw_line(garden: Garden, line: Int, y: F64) -> Html {
   obstacle = garden.first_piece(line)
   number = garden.lines.number(line)
-  colour = sky_chart.colour_class(obstacle.kind)
+  colour = palette.colour_class(obstacle.kind)
   width = svg.badge_width(number)
   name = unicode.truncate(obstacle.name, 22)
   name_left = left + width + 8.0

@@ -2,7 +2,8 @@
 import markup
 import ./calendar { Month }
 import ./garden { Garden }
-import ./light { Kind, Light, Obstacle }
+import ./light { Obstacle }
+import ./palette { colour_class, draw_stroke }
 import ./projection { Mark }
 import ./spells
 import ./sun { Latitude }
@@ -49,14 +50,6 @@ fn draw_grid() -> Html {
   "{parts}"
 }
 
-pub fn colour_class(kind: Kind) -> Str {
-  match kind {
-    :wall => "wall"
-    :building => "building"
-    :tree(months_in_leaf) => if months_in_leaf.size == 12 { "evergreen" } else { "deciduous" }
-  }
-}
-
 // The body is painted over the edges, which hides those that are inside a building's outline.
 fn draw_obstacle(obstacle: Obstacle) -> Html {
   loops = projection.outline(obstacle.shape).map(ring => svg.line_through(ring.map(on_page)) + "Z")
@@ -100,9 +93,4 @@ fn draw_arc(garden: Garden, month: Month) -> Html {
   })
 
   "<g class='arc'><title>{month.title} {date.day}</title>\n{strokes}</g>\n"
-}
-
-pub fn draw_stroke(light: Light, points: [Pixel]) -> Html {
-  dots: Html = if light is :dappled { svg.path("dapples", points) } else { "" }
-  "{svg.path(light.name, points)}{dots}"
 }

@@ -134,14 +134,14 @@ pub fn draw(garden: Garden, ranked: [Int]) -> Html {
 // hour goes on its line, or beside the end of it.
 fn hour_places(latitude: Latitude, hour: Int) -> List<Pixel> {
   summer = if latitude < 0.0 { -sun.axial_tilt } else { sun.axial_tilt }
-  line = List.filled_by(17, step => {
+  hour_line = List.filled_by(17, step => {
     sun.position(latitude, summer * F64(8 - step) / 8.0, F64(hour))
   })
 
-  if line[0].up <= 0.0 { return [] }
+  if hour_line[0].up <= 0.0 { return [] }
   past_end = sun.position(latitude, summer * 1.17, F64(hour))
   beside_end = [-0.28, 0.28].map(shift => sun.position(latitude, summer, F64(hour) + shift))
-  ([past_end] + line.filter(position => position.up > 0.0) + beside_end).map(pixel)
+  ([past_end] + hour_line.filter(position => position.up > 0.0) + beside_end).map(pixel)
 }
 
 // January to June are named at sunrise and the rest at sunset, as neighbouring arcs belong to

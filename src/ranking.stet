@@ -28,7 +28,7 @@ const notes: List<Text> = [
   "so the rows needn't add up to all the light that's lost.",
 ]
 
-pub fn bottom(line_count: Int) -> F64 { first_row + F64(line_count) * row_height + 26.0 }
+pub fn bottom(row_count: Int) -> F64 { first_row + F64(row_count) * row_height + 26.0 }
 
 // What the figures cover, and the words that say so.
 pub table Period | subject: Str | rate: Str       | ending: Str {
@@ -141,7 +141,7 @@ pub fn draw(garden: Garden, credits: [Credit], tally: Tally, period: Period) -> 
 
   var y = first_row
   for line in survey.ranked(credits) {
-    parts.push(draw_line(garden, line, y))
+    parts.push(draw_row_heading(garden, line, y))
     parts.push(draw_credit(credits[line], most, y))
     y += row_height
   }
@@ -177,7 +177,8 @@ fn draw_column_titles(period: Period) -> Html {
   "{parts}"
 }
 
-fn draw_line(garden: Garden, line: Int, y: F64) -> Html {
+// The start of a row: its number, its name and any months in leaf.
+fn draw_row_heading(garden: Garden, line: Int, y: F64) -> Html {
   obstacle = garden.first_piece(line)
   number = garden.lines.number(line)
   colour = palette.colour_class(obstacle.kind)

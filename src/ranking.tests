@@ -53,7 +53,7 @@ test "a season's wording never speaks of a year" {
   words = words_in(draw(walls(2), credits, tally, :season).text())
   expect words[0].ends_with(" in the season")
   expect words.has("What the season would gain if it alone were removed")
-  expect not words.any(line => line.contains("year"))
+  expect not words.any(word => word.contains("year"))
 }
 
 test "a season of polar night isn't called sunny" {
@@ -72,16 +72,16 @@ test "the headline and the list go by lines, and a later obstacle keeps its numb
     == "Fence and Shed tie for taking the most light"
 }
 
-fn line_of_pieces(kinds: [Kind]) -> Text {
-  draw_line(by_name(kinds.map(kind => ("Hedge", kind))), 0, 0.0).text()
+fn row_for(kinds: [Kind]) -> Text {
+  draw_row_heading(by_name(kinds.map(kind => ("Hedge", kind))), 0, 0.0).text()
 }
 
 const beech = Kind.tree([:may, :jun])
 
 test "a line shows months in leaf if all its pieces have the same ones, in any order" {
-  row = line_of_pieces([beech, :tree([:jun, :may]), beech])
+  row = row_for([beech, :tree([:jun, :may]), beech])
   expect (row.count("class='leaf deciduous'"), row.count("class='bare'")) == (2, 10)
-  expect line_of_pieces([:tree([]), :tree([])]).count("class='bare'") == 12
+  expect row_for([:tree([]), :tree([])]).count("class='bare'") == 12
 }
 
 test "a line of unlike pieces has its first piece's colour, and no months in leaf" {
@@ -93,7 +93,7 @@ test "a line of unlike pieces has its first piece's colour, and no months in lea
     ([:wall, beech], "wall"),
   )
 
-  row = line_of_pieces(kinds)
+  row = row_for(kinds)
   expect row.contains("class='badge {colour}'")
   expect not row.contains("class='leaf") and not row.contains("class='bare'")
 }

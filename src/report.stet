@@ -7,17 +7,17 @@ import ./spells
 import ./time_text { time_of_day }
 
 pub fn write(garden: Garden, season: Season) -> Text {
-  // Each line is worded from the true rating of what it names.
-  claim before season_line(rating) {
+  // The season, each month and each removal are described from their own true ratings.
+  claim before describe_season(rating) {
     rating.is_for(garden.latitude, garden.obstacles, dates_in_season(season))
   }
 
-  claim before month_line(month, rating) {
+  claim before describe_month(month, rating) {
     rating.is_for(garden.latitude, garden.obstacles, dates_in(month))
   }
 
-  // It has the name and number of its first piece, and the rating with all its pieces removed.
-  claim before obstacle_line(name, number, piece_count, rating) {
+  // A removal has its first piece's name and number, and the rating with all its pieces removed.
+  claim before describe_removal(name, number, piece_count, rating) {
     1 <= number <= garden.obstacles.size and {
       line = garden.lines.line_of[number - 1]
       garden.lines.pieces[line][0] == number - 1
@@ -28,53 +28,56 @@ pub fn write(garden: Garden, season: Season) -> Text {
   }
 
   found = growing.rate_season(garden, season)
-  var text = "{on_one_line(garden.name)}\n{season_line(found.whole.as_is)}"
+  var text = "{blank_controls(garden.name)}\n{describe_season(found.whole.as_is)}"
   for at, month in season.months {
-    text.add(month_line(month, found.months[at]))
-    text.add(spell_lines(garden, month))
+    text.add(describe_month(month, found.months[at]))
+    text.add(describe_spells(garden, month))
   }
 
   for line in found.whole.ranked() {
     name = garden.first_piece(line).name
     piece_count = garden.lines.pieces[line].size
-    text.add(obstacle_line(name, garden.lines.number(line), piece_count, found.whole.without[line]))
+    text.add(
+      describe_removal(name, garden.lines.number(line), piece_count, found.whole.without[line])
+    )
   }
 
   text
 }
 
-fn season_line(rating: Rating) -> Text { "Season: {rating.describe()}\n" }
+fn describe_season(rating: Rating) -> Text { "Season: {rating.describe()}\n" }
 
-fn month_line(month: Month, rating: Rating) -> Text {
+fn describe_month(month: Month, rating: Rating) -> Text {
   "{month.short_title()}: {rating.describe()}\n"
 }
 
-fn obstacle_line(name: Str, number: Int, piece_count: Int, rating: Rating) -> Text {
+fn describe_removal(name: Str, number: Int, piece_count: Int, rating: Rating) -> Text {
   pieces = if piece_count > 1 { ", {piece_count} pieces" } else { "" }
-  "Without {on_one_line(name)} ({number}){pieces}: {rating.describe()}\n"
+  "Without {blank_controls(name)} ({number}){pieces}: {rating.describe()}\n"
 }
 
-fn spell_lines(garden: Garden, month: Month) -> Text {
+fn describe_spells(garden: Garden, month: Month) -> Text {
   found = spells.on_date(garden, month.sample_date())
-  var lines = ""
+  var text = ""
   for light in [Light.sunny, Light.dappled] {
     times = found
       .filter(spell => spell.light == light)
       .map(spell => "{time_of_day(spell.first)}-{time_of_day(spell.end())}")
-    if not times.is_empty() { lines.add("  {light.name} {times.join(" ")}\n") }
+    if not times.is_empty() { text.add("  {light.name} {times.join(" ")}\n") }
   }
 
-  lines
+  text
 }
 
-fn on_one_line(name: Str) -> Text {
-  var line = ""
+// Puts a space for each control character, so that a name can't break up the report.
+fn blank_controls(name: Str) -> Text {
+  var cleaned = ""
   for character in name.chars {
-    line.push_char(if "{character}".has_controls() { ' ' } else { character })
+    cleaned.push_char(if "{character}".has_controls() { ' ' } else { character })
   }
 
-  line
+  cleaned
 }
 
-expect on_one_line("a\r\n\tb\u{0}\u{1B}[0m\u{7F}\u{85}\u{9F}") == "a   b  [0m   "
-expect on_one_line(" Дуб\u{A0}<&> 🌳\u{200F}") == " Дуб\u{A0}<&> 🌳\u{200F}"
+expect blank_controls("a\r\n\tb\u{0}\u{1B}[0m\u{7F}\u{85}\u{9F}") == "a   b  [0m   "
+expect blank_controls(" Дуб\u{A0}<&> 🌳\u{200F}") == " Дуб\u{A0}<&> 🌳\u{200F}"

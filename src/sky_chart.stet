@@ -52,7 +52,7 @@ fn draw_grid() -> Html {
 
 // The body is painted over the edges, which hides those that are inside a building's outline.
 fn draw_obstacle(obstacle: Obstacle) -> Html {
-  loops = projection.outline(obstacle.shape).map(ring => svg.line_through(ring.map(on_page)) + "Z")
+  loops = projection.outline(obstacle.shape).map(ring => svg.path_data(ring.map(on_page)) + "Z")
   outline = loops.join("")
   trunk: Html = if obstacle.shape is :crown(crown) { draw_trunk(crown.centre) } else { "" }
   """

@@ -8,12 +8,12 @@ pub data Pixel { x: F64, y: F64 }
 pub fn number(value: F64) -> Text { value.to_fixed(1).trim_suffix(".0") }
 
 // The data of a path through these points.
-pub fn line_through(points: [Pixel]) -> Text {
+pub fn path_data(points: [Pixel]) -> Text {
   "M" + points.map(point => "{number(point.x)} {number(point.y)}").join("L")
 }
 
 pub fn path(class: Str, points: [Pixel]) -> Html {
-  "<path class='{class}' d='{line_through(points)}'/>\n"
+  "<path class='{class}' d='{path_data(points)}'/>\n"
 }
 
 pub fn circle(class: Str, centre: Pixel, radius: F64) -> Html {

@@ -14,7 +14,7 @@ const back_yard = """
     \{"type": "wall", "name": "Fence", "from": [-3, 5], "to": [-3, -6], "height": 2}]}
   """
 
-test "by name, two runs of fence are one line, and the rest of the report is the same"
+test "by name, two runs of fence are one group, and the rest of the report is the same"
     with scenarios {
   light = """
     Back yard
@@ -78,7 +78,7 @@ test "names match only if they're exactly the same" with scenarios {
   expect_printed("- --report --by-name --season Dec,Jun", input, expected)
 }
 
-test "a line's pieces may be of different types" with scenarios {
+test "a group's pieces may be of different types" with scenarios {
   input = """
     \{"name": "Terrace", "latitude": 41, "spot": [10, 10], "obstacles": [
       \{"type": "wall", "name": "Ours", "from": [7, 6], "to": [7, 13], "height": 1.5},
@@ -108,7 +108,7 @@ test "a line's pieces may be of different types" with scenarios {
   expect_printed("- --report --by-name --season Apr-May", input, expected)
 }
 
-test "each tree of a line keeps its own months in leaf" with scenarios {
+test "each tree of a group keeps its own months in leaf" with scenarios {
   input = """
     \{"name": "Winter border", "latitude": 48, "obstacles": [
       \{"type": "tree", "name": "Birches", "at": [4, -7], "height": 7, "spread": 4,
@@ -138,7 +138,7 @@ test "each tree of a line keeps its own months in leaf" with scenarios {
   expect_printed("- --report --by-name --season Feb-Apr", input, expected)
 }
 
-test "lines that tie go by number" with scenarios {
+test "groups that tie go by number" with scenarios {
   input = """
     \{"name": "Pole", "latitude": 90, "obstacles": [
       \{"type": "wall", "name": "Gate", "from": [-5, 5], "to": [-5, 0], "height": 9},

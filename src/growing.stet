@@ -84,20 +84,20 @@ pub spec fn Rating.is_for(self, latitude: Latitude, obstacles: [Obstacle], dates
     and @after_noon == dates.sum(date => light_after_noon(latitude, obstacles, date))
 }
 
-// A garden's rating, and in the order of its lines, the rating if each alone were removed.
+// A garden's rating, and in the order of its groups, the rating if each alone were removed.
 pub data Ratings { as_is: Rating, without: List<Rating> }
 
 pub spec fn Ratings.are_for(self, garden: Garden, dates: [Date]) -> Bool {
   @as_is.is_for(garden.latitude, garden.obstacles, dates)
-    and @without.size == garden.lines.count()
-    and every line, rating in @without {
-      rating.is_for(garden.latitude, garden.without(line), dates)
+    and @without.size == garden.groups.count()
+    and every group, rating in @without {
+      rating.is_for(garden.latitude, garden.without(group), dates)
     }
 }
 
-// The positions of all the lines, starting with those whose removal leaves the most light.
+// The positions of all the groups, starting with those whose removal leaves the most light.
 pub fn Ratings.ranked(self) -> List<Int> {
-  // Each line is listed once.
+  // Each group is listed once.
   claim is_permutation(result, range_list(0, @without.size))
   claim every index in result { 0 <= index < @without.size }
 
@@ -113,7 +113,7 @@ pub fn Ratings.ranked(self) -> List<Int> {
 }
 
 fn Ratings.of_no_days(garden: Garden) -> Ratings {
-  Ratings { as_is: Rating {}, without: List.filled(garden.lines.count(), Rating {}) }
+  Ratings { as_is: Rating {}, without: List.filled(garden.groups.count(), Rating {}) }
 }
 
 fn Ratings.plus(self, other: Ratings) -> Ratings {
@@ -169,10 +169,10 @@ fn rate_day(garden: Garden, date: Date) -> Ratings {
   afternoon = survey_high_sun(garden, date.month, suns[noon..])
   as_is = one_day(morning.tally.half_minutes(), afternoon.tally.half_minutes())
   without = List.filled_by(
-    garden.lines.count(),
-    line => one_day(
-      morning.tally.half_minutes() + morning.credits[line].half_minutes(),
-      afternoon.tally.half_minutes() + afternoon.credits[line].half_minutes(),
+    garden.groups.count(),
+    group => one_day(
+      morning.tally.half_minutes() + morning.credits[group].half_minutes(),
+      afternoon.tally.half_minutes() + afternoon.credits[group].half_minutes(),
     ),
   )
 
@@ -185,12 +185,12 @@ fn one_day(before_noon: Int, after_noon: Int) -> Rating {
 
 fn survey_high_sun(garden: Garden, month: Month, suns: [Vector]) -> Survey {
   claim result.tally.half_minutes() == growing_light(garden.obstacles, month, suns)
-  claim result.credits.size == garden.lines.count()
-  claim every line, credit in result.credits {
+  claim result.credits.size == garden.groups.count()
+  claim every group, credit in result.credits {
     result.tally.half_minutes() + credit.half_minutes()
-      == growing_light(garden.without(line), month, suns)
+      == growing_light(garden.without(group), month, suns)
   }
 
   high = suns.filter(sun => sun.up >= lowest_altitude.to_radians().sin())
-  survey.survey(garden.obstacles, garden.lines, month, high)
+  survey.survey(garden.obstacles, garden.groups, month, high)
 }

@@ -78,10 +78,10 @@ fn Labels.squeeze_in(edit self, label: Label) -> Bool {
   false
 }
 
-// Puts its line's number on an obstacle. Returns false if there's no room.
+// Puts its group's number on an obstacle. Returns false if there's no room.
 fn Labels.number_piece(edit self, garden: Garden, index: Int) -> Bool {
   obstacle = garden.obstacles[index]
-  number = garden.lines.number(garden.lines.line_of[index])
+  number = garden.groups.number(garden.groups.group_of[index])
   badge = Label {
     face: :badge(palette.colour_class(obstacle.kind), number),
     places: badge_places(obstacle.shape),
@@ -90,7 +90,7 @@ fn Labels.number_piece(edit self, garden: Garden, index: Int) -> Bool {
   @add(badge) or @squeeze_in(badge)
 }
 
-// Each piece gets its line's number. Lines go in the order of `ranked`, and each gets one number
+// Each piece gets its group's number. Groups go in the order of `ranked`, and each gets one number
 // before any gets a second, so a crowd only loses the least important.
 pub fn draw(garden: Garden, ranked: [Int]) -> Html {
   var labels = Labels {}
@@ -112,9 +112,9 @@ pub fn draw(garden: Garden, ranked: [Int]) -> Html {
   }
 
   var repeats = List<Int>()
-  for line in ranked {
+  for group in ranked {
     var has_number = false
-    for index in garden.lines.pieces[line] {
+    for index in garden.groups.pieces[group] {
       if has_number { repeats.push(index) } else { has_number = labels.number_piece(garden, index) }
     }
   }

@@ -36,7 +36,7 @@ test "where there's room for one number, the bigger taker gets it" {
   expect drawn.text().contains(">2<") and not drawn.text().contains(">1<")
 }
 
-test "each piece has its line's number, in its own colour" {
+test "each piece has its group's number, in its own colour" {
   pieces: List<(Text, Kind)> = [
     ("Hedge", :tree([])),
     ("Hedge", :tree(Month.all)),
@@ -132,15 +132,15 @@ type Pieces = List<Piece> where it.size <= 10
 fn Piece.tree(self, degrees_apart: F64, radius: F64) -> Obstacle {
   centre = direction(degrees_apart * (F64(@site) - 1.5), 50.0).times(100.0)
   shape = Shape.crown(Crown { centre, radius, half_height: radius })
-  Obstacle { name: "Line {@name}", kind: :tree([]), shape }
+  Obstacle { name: "Group {@name}", kind: :tree([]), shape }
 }
 
 fn in_some_order(garden: Garden, keys: [u8; 4]) -> List<Int> {
-  List.filled_by(garden.lines.count(), line => line).sorted_by(line => keys[line])
+  List.filled_by(garden.groups.count(), group => group).sorted_by(group => keys[group])
 }
 
 // These are specks, so each site has room for just one number.
-test "in the list's order, each line takes its first free site, and then each takes the rest" (
+test "in the list's order, each group takes its first free site, and then each takes the rest" (
   pieces: Pieces,
   keys: [u8; 4],
 ) {
@@ -148,10 +148,10 @@ test "in the list's order, each line takes its first free site, and then each ta
   ranked = in_some_order(garden, keys)
   var number_at = Map<Int, Int>()
   for is_first_round in [true, false] {
-    for line in ranked {
-      for index in garden.lines.pieces[line] {
+    for group in ranked {
+      for index in garden.groups.pieces[group] {
         if number_at.has(pieces[index].site) { continue }
-        number_at[pieces[index].site] = garden.lines.number(line)
+        number_at[pieces[index].site] = garden.groups.number(group)
         if is_first_round { break }
       }
     }
@@ -169,7 +169,7 @@ fn numbers_on(garden: Garden, ranked: [Int]) -> Set<Int> {
   Set.of(words_in(draw(garden, ranked).text()).filter_map(word => word.to_int()))
 }
 
-test "more pieces for a line that has its number never cost another line its own" (
+test "more pieces for a group that has its number never cost another group its own" (
   pieces: Pieces,
   more: Pieces,
   keys: [u8; 4],

@@ -1,6 +1,6 @@
 // The rules of light: what reaches the spot, and what each obstacle takes away.
 import ./calendar { Month }
-import ./lines { Lines, any_left }
+import ./groups { Groups, any_left }
 import ./shapes { Shape }
 import ./vector { Vector }
 
@@ -20,8 +20,8 @@ pub fn Obstacle.lets_through(self, month: Month, sun: Vector) -> Light {
   }
 }
 
-// The one line whose removal would brighten a minute, and the light that there would be then.
-pub data Culprit { line: Int, light_without: Light }
+// The one group whose removal would brighten a minute, and the light that there would be then.
+pub data Culprit { group: Int, light_without: Light }
 
 pub data Minute { light: Light, culprit: Culprit? }
 
@@ -40,8 +40,8 @@ pub spec fn light_among(obstacles: [Obstacle], month: Month, sun: Vector) -> Lig
   }
 }
 
-pub spec fn Minute.light_without(self, line: Int) -> Light {
-  if @culprit is some(culprit) and culprit.line == line { culprit.light_without } else { @light }
+pub spec fn Minute.light_without(self, group: Int) -> Light {
+  if @culprit is some(culprit) and culprit.group == group { culprit.light_without } else { @light }
 }
 
 pub fn light_at(obstacles: [Obstacle], month: Month, sun: Vector) -> Light {
@@ -50,40 +50,44 @@ pub fn light_at(obstacles: [Obstacle], month: Month, sun: Vector) -> Light {
   darkest(obstacles.map(obstacle => obstacle.lets_through(month, sun)))
 }
 
-pub fn judge_minute(obstacles: [Obstacle], lines: Lines, month: Month, sun: Vector) -> Minute {
-  require lines.line_of.size == obstacles.size
+pub fn judge_minute(obstacles: [Obstacle], groups: Groups, month: Month, sun: Vector) -> Minute {
+  require groups.group_of.size == obstacles.size
 
   claim result.light == light_among(obstacles, month, sun)
 
   // Bare trees never make full shade, however many there are.
   claim if obstacles.all(each => is_bare_tree(each, month)) { result.light != :shaded }
 
-  // The answer for each line is what we'd find by taking all its pieces out of the garden.
-  claim every line in 0..lines.count() {
-    result.light_without(line) == light_among(lines.without(line, obstacles), month, sun)
+  // The answer for each group is what we'd find by taking all its pieces out of the garden.
+  claim every group in 0..groups.count() {
+    result.light_without(group) == light_among(groups.without(group, obstacles), month, sun)
   }
 
-  // A line is only blamed if the minute would be brighter without it.
+  // A group is only blamed if the minute would be brighter without it.
   claim if result.culprit is some(culprit) {
-    0 <= culprit.line < lines.count()
+    0 <= culprit.group < groups.count()
       and (result.light, culprit.light_without) is (:shaded, :sunny | :dappled) | (:dappled, :sunny)
   }
 
   passed = obstacles.map(obstacle => obstacle.lets_through(month, sun))
-  prove every line in 0..lines.count() {
-    light_among(lines.without(line, obstacles), month, sun) == darkest_outside(line, passed, lines)
+  prove every group in 0..groups.count() {
+    light_among(groups.without(group, obstacles), month, sun)
+      == darkest_outside(group, passed, groups)
   } by {
     any_left(
-      lines,
-      line,
+      groups,
+      group,
       obstacles,
       each => each.shape.hides(sun) and not is_bare_tree(each, month),
     )
-    any_left(lines, line, obstacles, each => each.shape.hides(sun))
+    any_left(groups, group, obstacles, each => each.shape.hides(sun))
   }
 
   light = darkest(passed)
-  Minute { light, culprit: if light is :sunny { none } else { sole_culprit(passed, lines, light) } }
+  Minute {
+    light,
+    culprit: if light is :sunny { none } else { sole_culprit(passed, groups, light) },
+  }
 }
 
 // Combines what each obstacle lets through.
@@ -91,14 +95,14 @@ fn darkest(passed: [Light]) -> Light {
   if passed.has(:shaded) { :shaded } else if passed.has(:dappled) { :dappled } else { :sunny }
 }
 
-// The darkest of what the other lines' obstacles let through.
-spec fn darkest_outside(line: Int, passed: [Light], lines: Lines) -> Light {
+// The darkest of what the other groups' obstacles let through.
+spec fn darkest_outside(group: Int, passed: [Light], groups: Groups) -> Light {
   if any index in 0..passed.size {
-    lines.line_of.get(index) != line and passed[index] is :shaded
+    groups.group_of.get(index) != group and passed[index] is :shaded
   } {
     :shaded
   } else if any index in 0..passed.size {
-    lines.line_of.get(index) != line and passed[index] is :dappled
+    groups.group_of.get(index) != group and passed[index] is :dappled
   } {
     :dappled
   } else {
@@ -106,30 +110,32 @@ spec fn darkest_outside(line: Int, passed: [Light], lines: Lines) -> Light {
   }
 }
 
-// Blames the line of the first of the darkest obstacles, unless another line is just as dark.
-fn sole_culprit(passed: [Light], lines: Lines, light: Light) -> Culprit? {
-  proved require lines.line_of.size == passed.size and light == darkest(passed) and light != :sunny
+// Blames the group of the first of the darkest obstacles, unless another group is just as dark.
+fn sole_culprit(passed: [Light], groups: Groups, light: Light) -> Culprit? {
+  proved require groups.group_of.size == passed.size
+    and light == darkest(passed)
+    and light != :sunny
 
-  claim every line in 0..lines.count() {
-    Minute { light, culprit: result }.light_without(line) == darkest_outside(line, passed, lines)
+  claim every group in 0..groups.count() {
+    Minute { light, culprit: result }.light_without(group) == darkest_outside(group, passed, groups)
   }
 
   claim if result is some(culprit) {
-    0 <= culprit.line < lines.count()
+    0 <= culprit.group < groups.count()
       and culprit.light_without != light
       and culprit.light_without != :shaded
   }
 
-  line = lines.line_of[try passed.find(light)]
+  group = groups.group_of[try passed.find(light)]
   var light_without = Light.sunny
   for index, other in passed {
     invariant light_without != light
-      and light_without == darkest_outside(line, passed[..index], lines)
+      and light_without == darkest_outside(group, passed[..index], groups)
 
-    if other is :sunny or lines.line_of[index] == line { continue }
+    if other is :sunny or groups.group_of[index] == group { continue }
     if other == light { return none }
     light_without = other
   }
 
-  Culprit { line, light_without }
+  Culprit { group, light_without }
 }

@@ -11,17 +11,17 @@ const wall = obstacle(:wall)
 const oak = obstacle(:tree([:jun, :jul]))
 const aside = obstacle(:building, east: 9.0)
 
-fn blamed(light: Light, line: Int, light_without: Light) -> Minute {
-  Minute { light, culprit: Culprit { line, light_without } }
+fn blamed(light: Light, group: Int, light_without: Light) -> Minute {
+  Minute { light, culprit: Culprit { group, light_without } }
 }
 
 fn judge_apart(obstacles: [Obstacle], month: Month) -> Minute {
-  judge_minute(obstacles, Lines.one_each(obstacles.size), month, overhead)
+  judge_minute(obstacles, Groups.one_each(obstacles.size), month, overhead)
 }
 
 // In January, when the oak is bare.
 fn judge_by_name(obstacles: [Obstacle], names: [Text]) -> Minute {
-  judge_minute(obstacles, Lines.by_name(names), :jan, overhead)
+  judge_minute(obstacles, Groups.by_name(names), :jan, overhead)
 }
 
 test "with nothing in the way, it's sunny" {
@@ -43,13 +43,13 @@ test "removing a wall in front of a tree restores only what the tree lets throug
   expect judge_apart([oak, wall], :jul) == Minute { light: :shaded, culprit: none }
 }
 
-test "pieces that hide the same sky are to blame together, unless another line hides it too" {
+test "pieces that hide the same sky are to blame together, unless another group hides it too" {
   expect judge_by_name([aside, wall, wall], ["a", "b", "b"]) == blamed(:shaded, 1, :sunny)
   expect judge_by_name([oak, oak], ["a", "a"]) == blamed(:dappled, 0, :sunny)
   expect judge_by_name([wall, wall, wall], ["a", "a", "b"]).culprit is none
 }
 
-test "a bare tree goes with the wall of its own line, and stays behind another's" {
+test "a bare tree goes with the wall of its own group, and stays behind another's" {
   expect judge_by_name([oak, wall], ["a", "a"]) == blamed(:shaded, 0, :sunny)
   expect judge_by_name([oak, wall, oak], ["a", "a", "b"]) == blamed(:shaded, 0, :dappled)
 }

@@ -25,9 +25,9 @@ pub fn draw(garden: Garden, found: Year, season: Season?) -> Text {
   // The headline is worded from this garden's true figures for the season, or else for the whole
   // year.
   claim before ranking.verdict(names, credits, tally, period) {
-    names.size == garden.lines.count()
-      and (every line, name in names {
-        name == garden.obstacles[garden.lines.pieces[line][0]].name
+    names.size == garden.groups.count()
+      and (every group, name in names {
+        name == garden.obstacles[garden.groups.pieces[group][0]].name
       })
       and year.are_earned(credits, garden, dates_in_season(season else whole_year))
       and year.is_counted(tally, garden, dates_in_season(season else whole_year))
@@ -43,8 +43,8 @@ pub fn draw(garden: Garden, found: Year, season: Season?) -> Text {
   chart: Html = "{sky_chart.draw(garden)}{labels.draw(garden, survey.ranked(credits))}"
   takers = ranking.draw(garden, credits, found.tally(months), period)
 
-  // The page grows to list every line.
-  height = svg.number(max(chart_bottom, ranking.bottom(garden.lines.count())) + margin)
+  // The page grows to list every group.
+  height = svg.number(max(chart_bottom, ranking.bottom(garden.groups.count())) + margin)
   page: Html = """
     <svg xmlns='http://www.w3.org/2000/svg' width='{width}' height='{height}' viewBox='0 0 {width} {height}'>
     <title>{garden.name}</title>

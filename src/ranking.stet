@@ -1,4 +1,4 @@
-// Names the line that takes away the most light, and lists what removing each would restore.
+// Names the group that takes away the most light, and lists what removing each would restore.
 import markup
 import unicode
 import ./calendar { Month }
@@ -38,13 +38,13 @@ pub table Period | subject: Str | rate: Str       | ending: Str {
 
 data Verdict { headline: Text, detail: Text }
 
-// The names and the credits are in the order of the lines.
+// The names and the credits are in the order of the groups.
 fn verdict(names: [Text], credits: [Credit], tally: Tally, period: Period) -> Verdict {
   require names.size == credits.size
 
   spec biggest = range_list(0, credits.size).filter(index => takes_most(credits, index))
 
-  // The headline names the line that takes the most, and gives that one's credit.
+  // The headline names the group that takes the most, and gives that one's credit.
   claim if biggest is [only] {
     result.headline
         == "{unicode.truncate(names[only], 32)} takes away the most light{period.ending}"
@@ -130,7 +130,7 @@ fn light_minutes(credit: Credit) -> Int {
 }
 
 pub fn draw(garden: Garden, credits: [Credit], tally: Tally, period: Period) -> Html {
-  names = List.filled_by(garden.lines.count(), line => garden.first_piece(line).name)
+  names = List.filled_by(garden.groups.count(), group => garden.first_piece(group).name)
   Verdict { headline, detail } = verdict(names, credits, tally, period)
   var parts: List<Html> = [
     svg.fitted_text("heading", left, top, headline, size: 18.0, room: right - left),
@@ -140,9 +140,9 @@ pub fn draw(garden: Garden, credits: [Credit], tally: Tally, period: Period) -> 
   parts.push(draw_column_titles(period))
 
   var y = first_row
-  for line in survey.ranked(credits) {
-    parts.push(draw_row_heading(garden, line, y))
-    parts.push(draw_credit(credits[line], most, y))
+  for group in survey.ranked(credits) {
+    parts.push(draw_row_heading(garden, group, y))
+    parts.push(draw_credit(credits[group], most, y))
     y += row_height
   }
 
@@ -178,9 +178,9 @@ fn draw_column_titles(period: Period) -> Html {
 }
 
 // The start of a row: its number, its name and any months in leaf.
-fn draw_row_heading(garden: Garden, line: Int, y: F64) -> Html {
-  obstacle = garden.first_piece(line)
-  number = garden.lines.number(line)
+fn draw_row_heading(garden: Garden, group: Int, y: F64) -> Html {
+  obstacle = garden.first_piece(group)
+  number = garden.groups.number(group)
   colour = palette.colour_class(obstacle.kind)
   width = svg.badge_width(number)
   name = unicode.truncate(obstacle.name, 22)
@@ -189,7 +189,7 @@ fn draw_row_heading(garden: Garden, line: Int, y: F64) -> Html {
     svg.badge(colour, Pixel { x: left + width / 2.0, y }, number),
     svg.fitted_text("", name_left, y, name, size: 13.0, room: leaves_left - name_left - 3.0),
   ]
-  kinds = garden.lines.pieces[line].map(index => garden.obstacles[index].kind)
+  kinds = garden.groups.pieces[group].map(index => garden.obstacles[index].kind)
   if obstacle.kind is :tree(months_in_leaf)
       and kinds.all(kind => has_leaves(kind, months_in_leaf)) {
     for index, month in Month.all {

@@ -63,7 +63,7 @@ test "a season of polar night isn't called sunny" {
   }
 }
 
-test "the headline and the list go by lines, and a later obstacle keeps its number" {
+test "the headline and the list go by groups, and a later obstacle keeps its number" {
   plan = by_name([("Fence", :wall), ("Fence", :wall), ("Shed", :building)])
   words = words_in(draw(plan, [small, large], sunless, :year).text()).join("|")
   expect words.starts_with("Shed takes away the most light|")
@@ -78,13 +78,13 @@ fn row_for(kinds: [Kind]) -> Text {
 
 const beech = Kind.tree([:may, :jun])
 
-test "a line shows months in leaf if all its pieces have the same ones, in any order" {
+test "a group shows months in leaf if all its pieces have the same ones, in any order" {
   row = row_for([beech, :tree([:jun, :may]), beech])
   expect (row.count("class='leaf deciduous'"), row.count("class='bare'")) == (2, 10)
   expect row_for([:tree([]), :tree([])]).count("class='bare'") == 12
 }
 
-test "a line of unlike pieces has its first piece's colour, and no months in leaf" {
+test "a group of unlike pieces has its first piece's colour, and no months in leaf" {
   (kinds, colour) = each<(List<Kind>, Text)>(
     ([beech, beech, :tree([:may])], "deciduous"),
     ([beech, :tree([:may, :jul])], "deciduous"),

@@ -1,4 +1,4 @@
-// Says in plain text how a spot is rated for a season, and what removing each line would do.
+// Says in plain text how a spot is rated for a season, and what removing each group would do.
 import ./calendar { Month, Season, dates_in, dates_in_season }
 import ./garden { Garden }
 import ./growing { Rating }
@@ -19,11 +19,11 @@ pub fn write(garden: Garden, season: Season) -> Text {
   // A removal has its first piece's name and number, and the rating with all its pieces removed.
   claim before describe_removal(name, number, piece_count, rating) {
     1 <= number <= garden.obstacles.size and {
-      line = garden.lines.line_of[number - 1]
-      garden.lines.pieces[line][0] == number - 1
+      group = garden.groups.group_of[number - 1]
+      garden.groups.pieces[group][0] == number - 1
         and name == garden.obstacles[number - 1].name
-        and piece_count == garden.lines.pieces[line].size
-        and rating.is_for(garden.latitude, garden.without(line), dates_in_season(season))
+        and piece_count == garden.groups.pieces[group].size
+        and rating.is_for(garden.latitude, garden.without(group), dates_in_season(season))
     }
   }
 
@@ -34,11 +34,11 @@ pub fn write(garden: Garden, season: Season) -> Text {
     text.add(describe_spells(garden, month))
   }
 
-  for line in found.whole.ranked() {
-    name = garden.first_piece(line).name
-    piece_count = garden.lines.pieces[line].size
+  for group in found.whole.ranked() {
+    name = garden.first_piece(group).name
+    piece_count = garden.groups.pieces[group].size
     text.add(
-      describe_removal(name, garden.lines.number(line), piece_count, found.whole.without[line])
+      describe_removal(name, garden.groups.number(group), piece_count, found.whole.without[group])
     )
   }
 

@@ -1,7 +1,7 @@
-// Counts minutes of light, and what removing each line of obstacles would restore.
+// Counts minutes of light, and what removing each group of obstacles would restore.
 import ./calendar { Month }
 import ./light { Light, Obstacle, judge_minute, light_among }
-import ./lines { Lines }
+import ./groups { Groups }
 import ./vector { Vector }
 
 // A number of minutes in each kind of light.
@@ -28,7 +28,7 @@ fn Tally.count(edit self, light: Light) {
   }
 }
 
-// How the minutes would change without one line. A minute that would go from shaded to sunny
+// How the minutes would change without one group. A minute that would go from shaded to sunny
 // is in both numbers, and one that would go from or to dappled is in just one.
 pub data Credit { more_sun: Int = 0, less_shade: Int = 0 }
 
@@ -39,23 +39,23 @@ pub fn Credit.plus(self, other: Credit) -> Credit {
 // The light that would be restored, in half minutes, as dappled light is worth half of full sun.
 pub fn Credit.half_minutes(self) -> Int { @more_sun + @less_shade }
 
-// The credits are in the order of the lines.
+// The credits are in the order of the groups.
 pub data Survey { tally: Tally, credits: List<Credit> }
 
 pub spec fn minutes_of(light: Light, obstacles: [Obstacle], month: Month, suns: [Vector]) -> Int {
   suns.count(sun => light_among(obstacles, month, sun) == light)
 }
 
-// Whether a credit is the difference between surveys with and without that line's pieces.
+// Whether a credit is the difference between surveys with and without that group's pieces.
 spec fn is_earned(
   credit: Credit,
   obstacles: [Obstacle],
-  lines: Lines,
-  line: Int,
+  groups: Groups,
+  group: Int,
   month: Month,
   suns: [Vector],
 ) -> Bool {
-  others = lines.without(line, obstacles)
+  others = groups.without(group, obstacles)
   credit.more_sun
       == minutes_of(:sunny, others, month, suns) - minutes_of(:sunny, obstacles, month, suns)
     and credit.less_shade
@@ -63,35 +63,35 @@ spec fn is_earned(
 }
 
 // Surveys one minute for each position of the sun.
-pub fn survey(obstacles: [Obstacle], lines: Lines, month: Month, suns: [Vector]) -> Survey {
-  require lines.line_of.size == obstacles.size
+pub fn survey(obstacles: [Obstacle], groups: Groups, month: Month, suns: [Vector]) -> Survey {
+  require groups.group_of.size == obstacles.size
 
   claim result.tally.total() == suns.size
   claim result.tally.sunny == minutes_of(:sunny, obstacles, month, suns)
   claim result.tally.dappled == minutes_of(:dappled, obstacles, month, suns)
   claim result.tally.shaded == minutes_of(:shaded, obstacles, month, suns)
-  claim result.credits.size == lines.count()
-  claim every line, credit in result.credits {
-    is_earned(credit, obstacles, lines, line, month, suns)
+  claim result.credits.size == groups.count()
+  claim every group, credit in result.credits {
+    is_earned(credit, obstacles, groups, group, month, suns)
   }
 
-  // Removing a line never makes the spot darker.
+  // Removing a group never makes the spot darker.
   claim every credit in result.credits { credit.more_sun >= 0 and credit.less_shade >= 0 }
 
-  // Together, the lines are never credited with more light than the spot has lost.
+  // Together, the groups are never credited with more light than the spot has lost.
   claim result.credits.sum(credit => credit.more_sun) <= result.tally.dappled + result.tally.shaded
   claim result.credits.sum(credit => credit.less_shade) <= result.tally.shaded
 
-  var tally = Tally {}, credits = List.filled(lines.count(), Credit {})
+  var tally = Tally {}, credits = List.filled(groups.count(), Credit {})
   for at, sun in suns {
-    invariant every line, credit in credits {
-      is_earned(credit, obstacles, lines, line, month, suns[..at])
+    invariant every group, credit in credits {
+      is_earned(credit, obstacles, groups, group, month, suns[..at])
     }
 
-    minute = judge_minute(obstacles, lines, month, sun)
+    minute = judge_minute(obstacles, groups, month, sun)
     tally.count(minute.light)
     if minute.culprit is some(culprit) {
-      edit credit = credits[culprit.line]
+      edit credit = credits[culprit.group]
       if culprit.light_without is :sunny { credit.more_sun += 1 }
       if minute.light is :shaded { credit.less_shade += 1 }
     }
@@ -107,16 +107,16 @@ pub spec fn worth(credit: Credit) -> Int {
   2 * credit.more_sun + more_dappled
 }
 
-// Whether removing this line would restore some light, and no other would restore more.
+// Whether removing this group would restore some light, and no other would restore more.
 pub spec fn takes_most(credits: [Credit], index: Int) -> Bool {
   0 <= index < credits.size
     and worth(credits[index]) > 0
     and every other in credits { worth(other) <= worth(credits[index]) }
 }
 
-// The positions of all the lines, starting with those that take away the most light.
+// The positions of all the groups, starting with those that take away the most light.
 pub fn ranked(credits: [Credit]) -> List<Int> {
-  // Each line is listed once.
+  // Each group is listed once.
   claim is_permutation(result, range_list(0, credits.size))
   claim every index in result { 0 <= index < credits.size }
 
@@ -131,7 +131,7 @@ pub fn ranked(credits: [Credit]) -> List<Int> {
   List.filled_by(credits.size, index => index).sorted_by(index => -credits[index].half_minutes())
 }
 
-// The positions of the lines that take away the most light. There are several if they tie, and
+// The positions of the groups that take away the most light. There are several if they tie, and
 // none if no single removal would restore any.
 pub fn biggest_takers(credits: [Credit]) -> List<Int> {
   claim every index in result { 0 <= index < credits.size }

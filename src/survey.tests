@@ -4,7 +4,7 @@ import ./sun
 
 // The equator has 360 minutes of sun in the east, and 360 in the west.
 fn at_equator(obstacles: [Obstacle]) -> Survey {
-  survey(obstacles, Lines.one_each(obstacles.size), :mar, sun.daylight(0.0, Date {
+  survey(obstacles, Groups.one_each(obstacles.size), :mar, sun.daylight(0.0, Date {
     month: :mar,
     day: 1,
   }))

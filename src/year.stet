@@ -17,7 +17,7 @@ pub type Day {
   // Sunny, dappled and shaded minutes add up exactly to each day's daylight.
   claim @tally.sunny + @tally.dappled + @tally.shaded == @daylight
 
-// The credits are for the whole month, in the order of the lines.
+// The credits are for the whole month, in the order of the groups.
 pub data MonthSurvey { month: Month, days: List<Day>, credits: List<Credit> }
 
 pub data Year { months: List<MonthSurvey> }
@@ -40,17 +40,17 @@ pub spec fn is_counted(tally: Tally, garden: Garden, dates: [Date]) -> Bool {
       == dates.sum(date => suns_on(garden.latitude, date).size)
 }
 
-// The minutes of one kind of light that these dates would gain without one line's pieces.
-spec fn gain_without(line: Int, light: Light, garden: Garden, dates: [Date]) -> Int {
-  minutes_in(light, garden.latitude, garden.without(line), dates)
+// The minutes of one kind of light that these dates would gain without one group's pieces.
+spec fn gain_without(group: Int, light: Light, garden: Garden, dates: [Date]) -> Int {
+  minutes_in(light, garden.latitude, garden.without(group), dates)
     - minutes_in(light, garden.latitude, garden.obstacles, dates)
 }
 
-// Whether each credit is just what removing that line would restore on these dates.
+// Whether each credit is just what removing that group would restore on these dates.
 pub spec fn are_earned(credits: [Credit], garden: Garden, dates: [Date]) -> Bool {
-  credits.size == garden.lines.count() and every line, credit in credits {
-    credit.more_sun == gain_without(line, :sunny, garden, dates)
-      and credit.less_shade == -gain_without(line, :shaded, garden, dates)
+  credits.size == garden.groups.count() and every group, credit in credits {
+    credit.more_sun == gain_without(group, :sunny, garden, dates)
+      and credit.less_shade == -gain_without(group, :shaded, garden, dates)
       and credit.more_sun >= 0
       and credit.less_shade >= 0
   }
@@ -58,11 +58,11 @@ pub spec fn are_earned(credits: [Credit], garden: Garden, dates: [Date]) -> Bool
 
 // So ranking by `worth` ranks by the light that each removal would really add, with dappled time
 // counting half.
-pub proof fn worth_is_light_gained(credits: [Credit], garden: Garden, dates: [Date], line: Int) {
-  require are_earned(credits, garden, dates), 0 <= line < credits.size
+pub proof fn worth_is_light_gained(credits: [Credit], garden: Garden, dates: [Date], group: Int) {
+  require are_earned(credits, garden, dates), 0 <= group < credits.size
 
-  claim worth(credits[line])
-    == 2 * gain_without(line, :sunny, garden, dates) + gain_without(line, :dappled, garden, dates)
+  claim worth(credits[group])
+    == 2 * gain_without(group, :sunny, garden, dates) + gain_without(group, :dappled, garden, dates)
 }
 
 spec fn Day.is_survey_of(self, garden: Garden, date: Date) -> Bool {
@@ -94,7 +94,7 @@ pub fn survey_year(garden: Garden) -> Year {
 fn survey_month(garden: Garden, month: Month) -> MonthSurvey {
   claim result.is_survey_of(garden, month)
 
-  var days = List<Day>(), credits = List.filled(garden.lines.count(), Credit {})
+  var days = List<Day>(), credits = List.filled(garden.groups.count(), Credit {})
   dates = month.dates()
   for at, date in dates {
     invariant days.size == at
@@ -102,7 +102,7 @@ fn survey_month(garden: Garden, month: Month) -> MonthSurvey {
     invariant are_earned(credits, garden, dates[..at])
 
     suns = sun.daylight(garden.latitude, date)
-    found = survey.survey(garden.obstacles, garden.lines, month, suns)
+    found = survey.survey(garden.obstacles, garden.groups, month, suns)
     days.push(Day { latitude: garden.latitude, date, daylight: suns.size, tally: found.tally })
     add_credits(edit credits, found.credits)
   }
@@ -142,7 +142,7 @@ pub fn Year.tally(self, season: Season) -> Tally {
   total
 }
 
-// Each line's credit for a whole season.
+// Each group's credit for a whole season.
 pub fn Year.credits(self, season: Season) -> List<Credit> {
   claim every garden: Garden {
     if @is_survey_of(garden) { are_earned(result, garden, dates_in_season(season)) }

@@ -36,7 +36,7 @@ test "each credit, for a month, a season or the year, is what a survey without t
   }
 }
 
-test "by name, the days are the same, and a line's credit is what removing all its pieces finds" {
+test "by name, the days are the same, and a group's credit is what removing all its pieces finds" {
   set_time_limit(120s)
 
   // The two trees of the hedge overlap, and the fence hides part of each.

@@ -6,7 +6,7 @@ import ./garden { Garden }
 import ./growing
 import ./labels
 import ./month_bars
-import ./ranking { Period }
+import ./obstacle_list { Period }
 import ./side_column { left, right }
 import ./sky_chart
 import ./sun { Latitude }
@@ -24,7 +24,7 @@ pub fn draw(garden: Garden, found: Year, season: Season?) -> Text {
 
   // The headline is worded from this garden's true figures for the season, or else for the whole
   // year.
-  claim before ranking.verdict(names, credits, tally, period) {
+  claim before obstacle_list.verdict(names, credits, tally, period) {
     names.size == garden.groups.count()
       and (every group, name in names {
         name == garden.obstacles[garden.groups.pieces[group][0]].name
@@ -41,15 +41,15 @@ pub fn draw(garden: Garden, found: Year, season: Season?) -> Text {
   months = season else whole_year
   credits = found.credits(months)
   chart: Html = "{sky_chart.draw(garden)}{labels.draw(garden, survey.ranked(credits))}"
-  takers = ranking.draw(garden, credits, found.tally(months), period)
+  list = obstacle_list.draw(garden, credits, found.tally(months), period)
 
   // The page grows to list every group.
-  height = svg.number(max(chart_bottom, ranking.bottom(garden.groups.count())) + margin)
+  height = svg.number(max(chart_bottom, obstacle_list.bottom(garden.groups.count())) + margin)
   page: Html = """
     <svg xmlns='http://www.w3.org/2000/svg' width='{width}' height='{height}' viewBox='0 0 {width} {height}'>
     <title>{garden.name}</title>
     {style}<rect class='paper' width='100%' height='100%'/>
-    {title}{subtitle}{rating}{chart}{month_bars.draw(found)}{takers}</svg>
+    {title}{subtitle}{rating}{chart}{month_bars.draw(found)}{list}</svg>
 
     """
 

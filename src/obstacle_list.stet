@@ -1,4 +1,5 @@
-// Names the group that takes away the most light, and lists what removing each would restore.
+// Draws a headline that names the group that takes away the most light, and under it a row for each
+// group, with what removing it would restore.
 import markup
 import unicode
 import ./calendar { Month }

@@ -2,6 +2,7 @@
 import ./calendar { Date, Month, Season, dates_in, dates_in_months, dates_in_season }
 import ./garden { Garden }
 import ./light { Obstacle }
+import ./ranking
 import ./sun { Latitude, suns_around_clock }
 import ./survey { Survey, minutes_of }
 import ./time_text { hours_and_minutes }
@@ -109,7 +110,7 @@ pub fn Ratings.ranked(self) -> List<Int> {
     }
   }
 
-  List.filled_by(@without.size, index => index).sorted_by(index => -@without[index].all_day)
+  ranking.largest_first(@without.map(rating => rating.all_day))
 }
 
 fn Ratings.of_no_days(garden: Garden) -> Ratings {

@@ -2,6 +2,7 @@
 import ./calendar { Month }
 import ./light { Light, Obstacle, judge_minute, light_among }
 import ./groups { Groups }
+import ./ranking
 import ./vector { Vector }
 
 // A number of minutes in each kind of light.
@@ -128,7 +129,7 @@ pub fn ranked(credits: [Credit]) -> List<Int> {
     }
   }
 
-  List.filled_by(credits.size, index => index).sorted_by(index => -credits[index].half_minutes())
+  ranking.largest_first(credits.map(credit => credit.half_minutes()))
 }
 
 // The positions of the groups that take away the most light. There are several if they tie, and

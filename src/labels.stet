@@ -78,6 +78,68 @@ fn Labels.squeeze_in(edit self, label: Label) -> Bool {
   false
 }
 
+// The order of these steps decides which label gives way, since an earlier one keeps its place. The
+// exception is that a number may move a word that has somewhere else to go. The altitudes have just
+// one place each, and come last so that they're the first to be left out.
+pub fn draw(garden: Garden, ranked: [Int]) -> Html {
+  var labels = Labels {}
+  labels.write_bearings()
+  labels.write_hours(garden.latitude)
+  labels.write_months(garden.latitude)
+  labels.number_groups(garden, ranked)
+  labels.write_altitudes(garden.latitude)
+  "{labels.placed.map(placed => placed.draw())}"
+}
+
+fn Labels.write_bearings(edit self) {
+  for degrees in 0..360 by 30 {
+    places = [beyond_rim(F64(degrees), 52.0)]
+    if degrees % 90 == 0 {
+      @write("compass", ["N", "E", "S", "W"][degrees / 90], places)
+    } else {
+      @write("degrees", "{degrees}°", places)
+    }
+  }
+}
+
+fn Labels.write_hours(edit self, latitude: Latitude) {
+  for hour in 0..24 { @write("time", "{hour}h", hour_places(latitude, hour)) }
+}
+
+fn Labels.write_months(edit self, latitude: Latitude) {
+  for month in Month.all {
+    @write("month", month.short_title(), month_places(latitude, month))
+  }
+}
+
+// These go toward the pole, where the sun seldom is.
+fn Labels.write_altitudes(edit self, latitude: Latitude) {
+  bearing = if latitude < 0.0 { 180.0 } else { 0.0 }
+  for altitude in 20..90 by 20 {
+    @write("degrees", "{altitude}°", [pixel(direction(bearing, F64(altitude)))])
+  }
+}
+
+// Groups go in the order of `ranked`, and each gets one number before any gets a second, so a crowd
+// only loses the least important.
+fn Labels.number_groups(edit self, garden: Garden, ranked: [Int]) {
+  var second_round = List<Int>()
+  for group in ranked {
+    second_round.extend(@number_once(garden, garden.groups.pieces[group]))
+  }
+
+  for index in second_round { _ = @number_piece(garden, index) }
+}
+
+// Numbers the first of these pieces that has room, and returns those that come after it.
+fn Labels.number_once(edit self, garden: Garden, pieces: [Int]) -> List<Int> {
+  for at, index in pieces {
+    if @number_piece(garden, index) { return pieces[at + 1..] }
+  }
+
+  []
+}
+
 // Puts its group's number on an obstacle. Returns false if there's no room.
 fn Labels.number_piece(edit self, garden: Garden, index: Int) -> Bool {
   obstacle = garden.obstacles[index]
@@ -88,46 +150,6 @@ fn Labels.number_piece(edit self, garden: Garden, index: Int) -> Bool {
   }
 
   @add(badge) or @squeeze_in(badge)
-}
-
-// Each piece gets its group's number. Groups go in the order of `ranked`, and each gets one number
-// before any gets a second, so a crowd only loses the least important.
-pub fn draw(garden: Garden, ranked: [Int]) -> Html {
-  var labels = Labels {}
-  for degrees in 0..360 by 30 {
-    places = [beyond_rim(F64(degrees), 52.0)]
-    if degrees % 90 == 0 {
-      labels.write("compass", ["N", "E", "S", "W"][degrees / 90], places)
-    } else {
-      labels.write("degrees", "{degrees}°", places)
-    }
-  }
-
-  for hour in 0..24 {
-    labels.write("time", "{hour}h", hour_places(garden.latitude, hour))
-  }
-
-  for month in Month.all {
-    labels.write("month", month.short_title(), month_places(garden.latitude, month))
-  }
-
-  var repeats = List<Int>()
-  for group in ranked {
-    var has_number = false
-    for index in garden.groups.pieces[group] {
-      if has_number { repeats.push(index) } else { has_number = labels.number_piece(garden, index) }
-    }
-  }
-
-  for index in repeats { _ = labels.number_piece(garden, index) }
-
-  // The altitudes go toward the pole, where the sun seldom is.
-  bearing = if garden.latitude < 0.0 { 180.0 } else { 0.0 }
-  for altitude in 20..90 by 20 {
-    labels.write("degrees", "{altitude}°", [pixel(direction(bearing, F64(altitude)))])
-  }
-
-  "{labels.placed.map(placed => placed.draw())}"
 }
 
 // Just past the summer end of the hour line, if the line is on the chart. If there's no room, the

@@ -152,6 +152,12 @@ fn Labels.number_piece(edit self, garden: Garden, index: Int) -> Bool {
   @add(badge) or @squeeze_in(badge)
 }
 
+// In axial tilts. That's 4° beyond the solstice, so that an hour's label clears the summer arcs.
+const declination_past_end = 1.17
+
+// That's about 4° too, and keeps the label nearer to its own hour line than to the next.
+const hours_beside_end = 0.28
+
 // Just past the summer end of the hour line, if the line is on the chart. If there's no room, the
 // hour goes on its line, or beside the end of it.
 fn hour_places(latitude: Latitude, hour: Int) -> List<Pixel> {
@@ -161,8 +167,11 @@ fn hour_places(latitude: Latitude, hour: Int) -> List<Pixel> {
   })
 
   if hour_line[0].up <= 0.0 { return [] }
-  past_end = sun.position(latitude, summer * 1.17, F64(hour))
-  beside_end = [-0.28, 0.28].map(shift => sun.position(latitude, summer, F64(hour) + shift))
+  past_end = sun.position(latitude, summer * declination_past_end, F64(hour))
+  beside_end = [-hours_beside_end, hours_beside_end].map(shift => {
+    sun.position(latitude, summer, F64(hour) + shift)
+  })
+
   ([past_end] + hour_line.filter(position => position.up > 0.0) + beside_end).map(pixel)
 }
 
@@ -186,11 +195,21 @@ fn badge_places(shape: Shape) -> List<Pixel> {
   }
 }
 
+// If a crown's middle is taken, its number tries a ring of places around that. Each mixes the
+// directions of the middle and the edge, so it's well away from the middle but still on the crown.
+const middle_weight = 0.3
+const edge_weight = 0.7
+
+// The step between places is in radians, and eight of them go about once around.
+const places_in_ring = 8
+const ring_step = 0.8
+
 // These are chosen in the sky and not on the page. A low, wide crown curves along the horizon, so a
 // straight line on the page from its middle to its edge would leave its outline.
 fn crown_places(crown: Crown) -> List<Pixel> {
-  around = List.filled_by(8, step => {
-    pixel(crown.centre.times(0.3).plus(crown.grazing_ray(F64(step) * 0.8).times(0.7)))
+  around = List.filled_by(places_in_ring, step => {
+    edge = crown.grazing_ray(F64(step) * ring_step)
+    pixel(crown.centre.times(middle_weight).plus(edge.times(edge_weight)))
   })
 
   [pixel(crown.centre)] + around

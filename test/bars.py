@@ -4,7 +4,7 @@
 import calendar, itertools
 
 import model
-from gardens import GARDENS, run
+from gardens import GARDENS, checking, run
 from model import MONTHS
 from picture import Picture, children, place, title
 
@@ -93,8 +93,6 @@ def check_ranking(picture, garden):
 
 for garden, options in itertools.product(GARDENS, [[], ["--season", "Nov-Jan"]]):
     picture = Picture(run(garden, *options))
-    try:
+    with checking(garden, options):
         check_months(picture)
         check_ranking(picture, garden)
-    except AssertionError as error:
-        raise AssertionError(garden["name"], options) from error

@@ -4,7 +4,7 @@ import datetime, itertools, multiprocessing
 from math import copysign, cos, degrees, radians, sin
 
 import model
-from gardens import GARDENS, run, site, tree
+from gardens import GARDENS, checking, run, site, tree
 from model import MONTHS, TILT
 from picture import Picture, children, distance_to_line, place, points, title
 
@@ -89,12 +89,10 @@ def check_arcs(picture, garden):
 
 def check(garden):
     picture = Picture(run(garden))
-    try:
+    with checking(garden):
         check_frame(picture)
         check_hours(picture, garden["latitude"])
         check_arcs(picture, garden)
-    except AssertionError as error:
-        raise AssertionError(garden["name"]) from error
 
 
 # Tiny crowns are where the hours' and months' labels would be, so those have to make way.

@@ -1,10 +1,19 @@
 # The gardens on which scripts compare the built program with model.py.
-import json, os, pathlib, subprocess
+import contextlib, json, os, pathlib, subprocess
 
 
 def run(garden, *options):
     command = [os.environ["PROGRAM"], "-", *options]
     return subprocess.check_output(command, input=json.dumps(garden), encoding="utf-8")
+
+
+# Names the garden, and any details of the case, if a check inside the block fails.
+@contextlib.contextmanager
+def checking(garden, *details):
+    try:
+        yield
+    except AssertionError as error:
+        raise AssertionError(garden["name"], *details) from error
 
 
 def site(name, latitude, *obstacles, spot=(0, 0)):

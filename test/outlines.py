@@ -6,7 +6,7 @@ import xml.etree.ElementTree as xml
 from math import atan2, cos, hypot, pi, sin
 
 import model
-from gardens import GARDENS, SHARED_NAMES, building, run, site, tree, wall
+from gardens import GARDENS, SHARED_NAMES, building, checking, run, site, tree, wall
 from picture import Picture, children, distance_to_line, is_filled, loops, place, points, title
 
 EDGE = 1  # An outline is drawn in straight steps, so it may be off by up to a pixel.
@@ -60,10 +60,8 @@ def check_obstacles(picture, garden):
 
 
 def check(garden):
-    try:
+    with checking(garden):
         return check_obstacles(Picture(run(garden)), garden)
-    except AssertionError as error:
-        raise AssertionError(garden["name"]) from error
 
 
 # By name, the outlines are the same, and each number is on a piece of its line, in that piece's colour.

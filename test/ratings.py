@@ -3,7 +3,7 @@
 import datetime, multiprocessing
 
 import model
-from gardens import GARDENS, SEASONS, SHARED_NAMES, run
+from gardens import GARDENS, SEASONS, SHARED_NAMES, checking, run
 from model import DATES, MONTHS
 from picture import Picture
 
@@ -41,11 +41,9 @@ def check(garden, *options):
     classes = set()
     for season, months in SEASONS.items():
         rating = model.rating([day for month in months for day in high[month]])
-        try:
+        with checking(garden, season):
             check_picture(run(garden, *options, "--season", season), season, rating)
             check_report(run(garden, *options, "--season", season, "--report"), garden, months, high)
-        except AssertionError as error:
-            raise AssertionError(garden["name"], season) from error
         classes.add(rating.split(",")[0])
     assert "Season" not in run(garden, *options)
     return classes

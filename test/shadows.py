@@ -7,7 +7,7 @@ from collections import Counter
 from math import asin, cos, radians, sin
 
 import model
-from gardens import GARDENS, SEASONS, SHARED_NAMES, run
+from gardens import GARDENS, SEASONS, SHARED_NAMES, checking, run
 from model import DATES, MONTHS, light
 
 LIGHTS = ["sunny", "dappled", "shaded"]
@@ -116,13 +116,11 @@ def check(garden, *flags):
         days = {date: year[date] for month in months for date in DATES if date.month == month}
         picture = run(garden, *options)
         words = words_in(picture)
-        try:
+        with checking(garden, season):
             check_days(run(garden, "--days", *options), days)
             check_months(words, year)
             check_ranking(words, lines, days, season is not None)
             assert arcs_in(picture) == arcs_in(run(garden))
-        except AssertionError as error:
-            raise AssertionError(garden["name"], season) from error
         headlines.append(words[words.index("Year") + 6 :][:2])
     return headlines
 

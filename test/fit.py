@@ -23,11 +23,10 @@ def misfits(garden, options):
     picture = Picture(run(garden, *options))
     groups = [picture.root] + [group for group in picture.find("g") if group.get("class") is None]
     texts = [(text, box(picture, text)) for group in groups for text in children(group, "text")]
-    width, height = float(picture.root.get("width")), float(picture.root.get("height"))
     found = [
         text.text
         for text, (left, right, top, bottom) in texts
-        if not (0 < left and right < width and 0 < top and bottom < height)
+        if not (0 < left and right < picture.width and 0 < top and bottom < picture.height)
     ]
 
     texts = [(text.text, area) for text, area in texts if "label" not in text.get("class")]

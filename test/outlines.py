@@ -2,7 +2,6 @@
 # Checks that each outline in the finished SVG covers just the sky that its obstacle hides, and that
 # each obstacle's number is on its own outline.
 import cmath, multiprocessing, random, sys
-import xml.etree.ElementTree as xml
 from math import atan2, cos, hypot, pi, sin
 
 import model
@@ -67,11 +66,10 @@ def check(garden):
 # By name, the outlines are the same, and each number is on a piece of its line, in that piece's colour.
 def check_by_name(garden):
     picture, apart = Picture(run(garden, "--by-name")), Picture(run(garden))
-    groups = picture.find("g", "obstacle")
-    assert list(map(xml.tostring, groups)) == list(map(xml.tostring, apart.find("g", "obstacle")))
+    assert picture.markup("g", "obstacle") == apart.markup("g", "obstacle")
 
     lines, pieces = model.lines(garden), []
-    for group, obstacle in zip(groups, garden["obstacles"], strict=True):
+    for group, obstacle in zip(picture.find("g", "obstacle"), garden["obstacles"], strict=True):
         face = str(lines[obstacle["name"]][0]), f"badge {colour(obstacle)}"
         pieces.append((face, loops(children(group, "path", "body")[0].get("d"))))
     faces = []

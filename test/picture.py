@@ -1,4 +1,4 @@
-# Reads places off a finished SVG. Pixels are complex numbers, x + yj, where y grows downward.
+# Reads words and places off a finished SVG. Pixels are complex numbers, x + yj, where y grows downward.
 import cmath, re
 import xml.etree.ElementTree as xml
 from math import atan, pi, tan
@@ -11,12 +11,24 @@ class Picture:
         # Places are read as they're written, so nothing may move them or change what's filled.
         assert not re.search(r"\b(transform|fill-rule|clip-path)\s*[=:]", svg)
         assert self.root.get("viewBox") == f"0 0 {self.root.get('width')} {self.root.get('height')}"
+        self.width, self.height = float(self.root.get("width")), float(self.root.get("height"))
         [horizon] = self.find("circle", "horizon")
         self.centre, self.radius = place(horizon, "cx", "cy"), float(horizon.get("r"))
 
-    # The elements that aren't in a group.
+    # The elements that aren't in a <g>.
     def find(self, tag, *classes):
         return children(self.root, tag, *classes)
+
+    # Those elements as they're written, to compare them with another picture's.
+    def markup(self, tag, *classes):
+        return [xml.tostring(each) for each in self.find(tag, *classes)]
+
+    # Every <text> element in the file's order, including those in a <g>.
+    def texts(self):
+        return self.root.findall(".//{*}text")
+
+    def words(self):
+        return [text.text for text in self.texts()]
 
     # The chart is stereographic, with north at the top and east on the right.
     def pixel(self, altitude, bearing):

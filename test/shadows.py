@@ -2,13 +2,13 @@
 # Compares every figure that the built program gives with model.py's. Each credit is found by
 # leaving out the obstacles of that name.
 import datetime, multiprocessing
-import xml.etree.ElementTree as xml
 from collections import Counter
 from math import asin, cos, radians, sin
 
 import model
 from gardens import GARDENS, SEASONS, SHARED_NAMES, checking, run
 from model import DATES, MONTHS, light
+from picture import Picture
 
 LIGHTS = ["sunny", "dappled", "shaded"]
 
@@ -96,14 +96,6 @@ def apparent_declination(date):
     return asin(sin(radians(tilt)) * sin(radians(longitude)))
 
 
-def words_in(picture):
-    return [text.text for text in xml.fromstring(picture).findall(".//{*}text")]
-
-
-def arcs_in(picture):
-    return [xml.tostring(arc) for arc in xml.fromstring(picture).findall("{*}g[@class='arc']")]
-
-
 # Returns the garden's headlines, each with the line below it.
 def check(garden, *flags):
     year = {
@@ -114,13 +106,13 @@ def check(garden, *flags):
     for season, months in [(None, range(1, 13)), *SEASONS.items()]:
         options = [*flags, "--season", season] if season else flags
         days = {date: year[date] for month in months for date in DATES if date.month == month}
-        picture = run(garden, *options)
-        words = words_in(picture)
+        picture = Picture(run(garden, *options))
+        words = picture.words()
         with checking(garden, season):
             check_days(run(garden, "--days", *options), days)
             check_months(words, year)
             check_ranking(words, lines, days, season is not None)
-            assert arcs_in(picture) == arcs_in(run(garden))
+            assert picture.markup("g", "arc") == Picture(run(garden)).markup("g", "arc")
         headlines.append(words[words.index("Year") + 6 :][:2])
     return headlines
 

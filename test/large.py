@@ -1,55 +1,60 @@
 #!/usr/bin/env python3
 # A garden has no limit on its size, so this tries a wooded estate of 1,500 obstacles.
-import json, os, random, subprocess, sys
-import xml.etree.ElementTree as xml
+import pathlib, random, sys
 
-count = int(sys.argv[1]) if len(sys.argv) > 1 else 1500
-random.seed(1)
-
-
-def obstacle(number):
-    x, y = (random.choice([-1, 1]) * random.uniform(8, 400) for _ in range(2))
-    shape = [
-        {"type": "tree", "at": [x, y], "spread": 7, "leaves": "May-Oct"},
-        {"type": "wall", "from": [x, y], "to": [x + 5, y + 2]},
-        {"type": "building", "corners": [[x, y], [x + 6, y], [x + 6, y + 6], [x, y + 6]]},
-    ][number % 3]
-    return {"name": f"Plot {number}", "height": random.uniform(2, 20), **shape}
+from gardens import building, run, tree, wall
+from picture import Picture, children, place
 
 
-with open("estate.json", "w") as file:
-    json.dump({"latitude": 45, "obstacles": [obstacle(number) for number in range(count)]}, file)
-subprocess.run([os.environ["PROGRAM"], "estate.json", "-o", "estate.svg"], check=True)
-page = xml.parse("estate.svg").getroot()
-words = {text.text for text in page.findall(".//{*}text")}
-assert all(f"Plot {number}" in words for number in range(count))
+# The pieces of each name are far apart in the file. The shapes don't depend on the names.
+def estate(count, name_count):
+    rng = random.Random(1)
 
-# The page has to grow with the list, or the last rows would be cut off.
-for text in page.findall(".//{*}text"):
-    assert 0 < float(text.get("x")) < float(page.get("width")), text.text
-    assert 0 < float(text.get("y")) < float(page.get("height")), text.text
+    def obstacle(index):
+        x, y = (rng.choice([-1, 1]) * rng.uniform(8, 400) for _ in range(2))
+        name, height = f"Plot {index % name_count}", rng.uniform(2, 20)
+        return [
+            tree(name, (x, y), height, 7, "May-Oct"),
+            wall(name, (x, y), (x + 5, y + 2), height),
+            building(name, [(x, y), (x + 6, y), (x + 6, y + 6), (x, y + 6)], height),
+        ][index % 3]
 
-# The report has every obstacle too. One month keeps this quick.
-command = [os.environ["PROGRAM"], "estate.json", "--report", "--season", "Jun"]
-lines = subprocess.check_output(command, encoding="utf-8").splitlines()
-listed = [line.split(":")[0] for line in lines if line.startswith("Without ")]
-assert sorted(listed) == sorted(f"Without Plot {number} ({number + 1})" for number in range(count))
+    return {"latitude": 45, "obstacles": [obstacle(index) for index in range(count)]}
 
-# By name, each line has three pieces that are far apart in the file, and the page shrinks to the list.
-with open("estate.json") as file:
-    estate = json.load(file)
-line_count = count // 3
-for number, piece in enumerate(estate["obstacles"]):
-    piece["name"] = f"Plot {number % line_count}"
-with open("estate.json", "w") as file:
-    json.dump(estate, file)
-lines = subprocess.check_output([*command, "--by-name"], encoding="utf-8").splitlines()
-listed = [line.split(":")[0] for line in lines if line.startswith("Without ")]
-pieces = lambda number: len(range(number, count, line_count))
-assert sorted(listed) == sorted(f"Without Plot {n} ({n + 1}), {pieces(n)} pieces" for n in range(line_count))
 
-subprocess.run([os.environ["PROGRAM"], "estate.json", "--by-name", "-o", "estate.svg"], check=True)
-page = xml.parse("estate.svg").getroot()
-names = [text.text for text in page.findall("{*}g/{*}text") if text.text.startswith("Plot ")]
-assert sorted(names) == sorted(f"Plot {number}" for number in range(line_count))
-assert 0 < float(page.get("height")) - max(float(text.get("y")) for text in page.findall("{*}text")) < 100
+def check_picture(garden, name_count, *options):
+    run(garden, *options, "-o", "estate.svg")
+    picture = Picture(pathlib.Path("estate.svg").read_text(encoding="utf-8"))
+    names = [text.text for row in picture.find("g") for text in children(row, "text") if text.text.startswith("Plot ")]
+    assert sorted(names) == sorted(f"Plot {index}" for index in range(name_count))
+
+    # The page is just long enough for the list, so no row is cut off.
+    for text in picture.texts():
+        assert 0 < place(text).real < picture.width and 0 < place(text).imag < picture.height, text.text
+    assert picture.height - max(place(text).imag for text in picture.find("text")) < 100
+
+
+# What the report lists, without the ratings. One month keeps this quick.
+def removals(garden, *options):
+    lines = run(garden, *options, "--report", "--season", "Jun").splitlines()
+    return sorted(line.split(":")[0] for line in lines if line.startswith("Without "))
+
+
+def check_apart(count):
+    garden = estate(count, count)
+    check_picture(garden, count)
+    assert removals(garden) == sorted(f"Without Plot {index} ({index + 1})" for index in range(count))
+
+
+def check_by_name(count, name_count):
+    garden = estate(count, name_count)
+    check_picture(garden, name_count, "--by-name")
+    assert removals(garden, "--by-name") == sorted(
+        f"Without Plot {index} ({index + 1}), {len(range(index, count, name_count))} pieces" for index in range(name_count)
+    )
+
+
+if __name__ == "__main__":
+    count = int(sys.argv[1]) if len(sys.argv) > 1 else 1500
+    check_apart(count)
+    check_by_name(count, count // 3)

@@ -12,8 +12,8 @@ DAYS = dict(zip(MONTHS, calendar.mdays[1:]), Year=365)
 ROUNDING = 0.2  # An edge is the sum of two numbers, and the scale is read from two more.
 
 
-def minutes(clock):
-    hours, rest = clock.replace(",", "").split(":")
+def minutes(figure):
+    hours, rest = figure.replace(",", "").split(":")
     return 60 * int(hours) + int(rest)
 
 
@@ -63,11 +63,11 @@ def check_months(picture):
         assert not bars, (row.text, bars)
 
 
-def check_ranking(picture, garden):
+def check_list(picture, garden):
     obstacles = {obstacle["name"]: obstacle for obstacle in garden["obstacles"]}
     initials = [text for text in picture.find("text", "degrees", "middle") if len(text.text) == 1]
     assert "".join(text.text for text in initials) == "JFMAMJJASOND"
-    rows = [group for group in picture.find("g") if group.get("class") is None]
+    rows = picture.rows()
     heights, longest = [], None
     for row in rows:
         obstacle, [name] = obstacles.pop(title(row)), children(row, "text")
@@ -95,4 +95,4 @@ for garden, options in itertools.product(GARDENS, [[], ["--season", "Nov-Jan"]])
     picture = Picture(run(garden, *options))
     with checking(garden, options):
         check_months(picture)
-        check_ranking(picture, garden)
+        check_list(picture, garden)

@@ -6,7 +6,7 @@ from math import copysign, cos, degrees, radians, sin
 import model
 from gardens import GARDENS, checking, run, site, tree
 from model import MONTHS, TILT
-from picture import Picture, children, distance_to_line, place, points, title
+from picture import Picture, children, distance_to_path, place, points, title
 
 ROUNDING = 0.1  # Pixels are written to one decimal place.
 CHORD = 0.5  # A curve is drawn in straight steps.
@@ -14,8 +14,8 @@ CHORD = 0.5  # A curve is drawn in straight steps.
 
 def expect_same_curve(drawn, true, ends):
     assert abs(drawn[0] - true[0]) < ends and abs(drawn[-1] - true[-1]) < ends, (drawn, true[0], true[-1])
-    assert all(distance_to_line(pixel, true) < CHORD for pixel in drawn[1:-1])
-    assert all(distance_to_line(pixel, drawn) < max(CHORD, ends) for pixel in true)
+    assert all(distance_to_path(pixel, true) < CHORD for pixel in drawn[1:-1])
+    assert all(distance_to_path(pixel, drawn) < max(CHORD, ends) for pixel in true)
 
 
 def check_frame(picture):
@@ -39,21 +39,21 @@ def check_frame(picture):
 
 
 def check_hours(picture, latitude):
-    lines = {}
+    hour_lines = {}
     for hour in range(24):
         suns = [model.sun_at(latitude, TILT * step / 500, hour) for step in range(-500, 501)]
         if visible := [picture.pixel(*sun) for sun in suns if sun[0] > 0]:
-            lines[f"{hour}h"] = visible
+            hour_lines[f"{hour}h"] = visible
 
-    # A line has 200 steps to each side of the equinox, so it may stop one step short of the rim.
+    # An hour line has 200 steps to each side of the equinox, so it may stop one step short of the rim.
     short = picture.radius * TILT / 200 + ROUNDING
-    for path, line in zip(picture.find("path", "hour"), lines.values(), strict=True):
+    for path, line in zip(picture.find("path", "hour"), hour_lines.values(), strict=True):
         expect_same_curve(points(path.get("d")), line[:-1:10] + line[-1:], ends=short)
 
     labels = picture.find("text", "label", "time")
-    assert sorted(label.text for label in labels) == sorted(lines), [label.text for label in labels]
+    assert sorted(label.text for label in labels) == sorted(hour_lines), [label.text for label in labels]
     for label in labels:
-        gaps = {hour: min(abs(place(label) - pixel) for pixel in line) for hour, line in lines.items()}
+        gaps = {hour: min(abs(place(label) - pixel) for pixel in line) for hour, line in hour_lines.items()}
         assert min(gaps, key=gaps.get) == label.text and gaps[label.text] < 30, (label.text, gaps)
 
 
@@ -83,7 +83,7 @@ def check_arcs(picture, garden):
             gap = abs(label - picture.centre) - picture.radius
             _, bearing = suns[0 if month <= 6 else -1]
             is_at_end = len(suns) < 1440 and 0 < gap < 30 and abs(label - picture.beyond_rim(bearing, gap)) < ROUNDING
-            assert is_at_end or distance_to_line(label, path) < ROUNDING, (date, label)
+            assert is_at_end or distance_to_path(label, path) < ROUNDING, (date, label)
     assert not labels
 
 

@@ -21,8 +21,8 @@ def corners(bar):
 # Returns what doesn't fit.
 def misfits(garden, options):
     picture = Picture(run(garden, *options))
-    groups = [picture.root] + [group for group in picture.find("g") if group.get("class") is None]
-    texts = [(text, box(picture, text)) for group in groups for text in children(group, "text")]
+    parents = [picture.root] + picture.rows()
+    texts = [(text, box(picture, text)) for parent in parents for text in children(parent, "text")]
     found = [
         text.text
         for text, (left, right, top, bottom) in texts
@@ -30,7 +30,7 @@ def misfits(garden, options):
     ]
 
     texts = [(text.text, area) for text, area in texts if "label" not in text.get("class")]
-    bars = [corners(bar) for group in groups for bar in children(group, "rect") if bar.get("x")]
+    bars = [corners(bar) for parent in parents for bar in children(parent, "rect") if bar.get("x")]
     found += [words for words, area in texts if any(overlap(area, bar) for bar in bars)]
     return found + [a for (a, area), (_, other) in itertools.combinations(texts, 2) if overlap(area, other)]
 

@@ -84,7 +84,7 @@ GARDENS = [
     site("The North Pole", 90, wall("Windbreak", (-4, 1), (2, 5), 1.2), tree("Mast", (5, -5), 4, 3, "Nov-May")),
 ]
 
-# These are for --by-name. Their pieces hide the same sky as one another, and as other lines do.
+# These are for --by-name. Their pieces hide the same sky as one another, and as other groups do.
 SHARED_NAMES = [
     site(
         "A hedge behind a fence",
@@ -106,7 +106,7 @@ SHARED_NAMES = [
         tree("Ours", (-3, 5), 9, 5, "Dec-Feb"),
     ),
     site(
-        "Two lines that tie, though no one piece takes anything",
+        "Two groups that tie, though no one piece takes anything",
         40,
         *(wall(name, (x * far, -4 * far), (x * far, 5 * far), 2.5 * far) for far in [1, 2] for name, x in [("West", -3), ("East", 3)]),
     ),

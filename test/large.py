@@ -25,7 +25,7 @@ def estate(count, name_count):
 def check_picture(garden, name_count, *options):
     run(garden, *options, "-o", "estate.svg")
     picture = Picture(pathlib.Path("estate.svg").read_text(encoding="utf-8"))
-    names = [text.text for row in picture.find("g") for text in children(row, "text") if text.text.startswith("Plot ")]
+    names = [text.text for row in picture.rows() for text in children(row, "text")]
     assert sorted(names) == sorted(f"Plot {index}" for index in range(name_count))
 
     # The page is just long enough for the list, so no row is cut off.

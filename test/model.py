@@ -80,9 +80,9 @@ def shadows(garden, month, sun):
     )
 
 
-# Obstacles that share a name are removed together, as with --by-name. This gives each name its line's
+# Obstacles that share a name are removed together, as with --by-name. This gives each name its group's
 # number and count of pieces, in the order of the numbers.
-def lines(garden):
+def groups(garden):
     names = [obstacle["name"] for obstacle in garden["obstacles"]]
     return {name: (names.index(name) + 1, names.count(name)) for name in names}
 
@@ -117,8 +117,8 @@ def rating(days, without=None):
     all_day, after_noon = growing_light(days, without)
     hours = all_day / 60
     kind = "full sun" if hours >= 6 else "part sun" if hours >= 4 else "part shade" if hours >= 2 else "low light"
-    clock = lambda minutes: f"{minutes // 60}:{int(minutes) % 60:02}"
-    return f"{kind}, {clock(all_day)} a day, {clock(after_noon)} after noon"
+    hours_and_minutes = lambda minutes: f"{minutes // 60}:{int(minutes) % 60:02}"
+    return f"{kind}, {hours_and_minutes(all_day)} a day, {hours_and_minutes(after_noon)} after noon"
 
 
 # The start and end of each spell of one kind of light, in minutes since midnight.

@@ -6,7 +6,7 @@ from math import atan2, cos, hypot, pi, sin
 
 import model
 from gardens import GARDENS, SHARED_NAMES, building, checking, run, site, tree, wall
-from picture import Picture, children, distance_to_line, is_filled, loops, place, points, title
+from picture import Picture, children, distance_to_path, is_filled, loops, place, points, title
 
 EDGE = 1  # An outline is drawn in straight steps, so it may be off by up to a pixel.
 
@@ -17,9 +17,9 @@ def colour(obstacle):
     return "deciduous" if any(model.is_bare(obstacle, month) for month in range(1, 13)) else "evergreen"
 
 
-def check_outline(picture, group, obstacle, spot):
-    assert (title(group), group.get("class")) == (obstacle["name"], f"obstacle {colour(obstacle)}")
-    [edge], [body] = children(group, "path", "edge"), children(group, "path", "body")
+def check_outline(picture, drawn, obstacle, spot):
+    assert (title(drawn), drawn.get("class")) == (obstacle["name"], f"obstacle {colour(obstacle)}")
+    [edge], [body] = children(drawn, "path", "edge"), children(drawn, "path", "body")
     assert edge.get("d") == body.get("d")
     outline = loops(body.get("d"))
 
@@ -30,12 +30,12 @@ def check_outline(picture, group, obstacle, spot):
     for pixel in spiral + beside:
         sun = picture.direction(pixel)
         if is_filled(outline, pixel) != (sun[0] > 0 and model.shadow_covers(obstacle, spot, sun)):
-            assert any(distance_to_line(pixel, loop) < EDGE for loop in outline), (obstacle, pixel)
+            assert any(distance_to_path(pixel, loop) < EDGE for loop in outline), (obstacle, pixel)
 
     if obstacle["type"] == "tree":
         east, north = obstacle["at"][0] - spot[0], obstacle["at"][1] - spot[1]
         middle = (obstacle.get("crown_base", obstacle["height"] / 3) + obstacle["height"]) / 2
-        [trunk] = children(group, "path", "trunk")
+        [trunk] = children(drawn, "path", "trunk")
         for pixel, altitude in zip(points(trunk.get("d")), [0, atan2(middle, hypot(east, north))], strict=True):
             assert abs(pixel - picture.pixel(altitude, atan2(east, north))) < 0.1, obstacle
     return outline
@@ -44,7 +44,7 @@ def check_outline(picture, group, obstacle, spot):
 # Returns how many of the obstacles have a number.
 def check_obstacles(picture, garden):
     pairs = zip(picture.find("g", "obstacle"), garden["obstacles"], strict=True)
-    outlines = [check_outline(picture, group, obstacle, garden["spot"]) for group, obstacle in pairs]
+    outlines = [check_outline(picture, drawn, obstacle, garden["spot"]) for drawn, obstacle in pairs]
     numbers = []
     for badge in picture.find("g", "badge"):
         [text], [disc] = children(badge, "text"), children(badge, "rect")
@@ -52,7 +52,7 @@ def check_obstacles(picture, garden):
         obstacle, outline = garden["obstacles"][index], outlines[index]
         assert badge.get("class") == f"badge {colour(obstacle)}"
         assert abs(place(disc) + place(disc, "width", "height") / 2 - pixel) < 0.2
-        assert is_filled(outline, pixel) or any(distance_to_line(pixel, loop) < EDGE for loop in outline), obstacle
+        assert is_filled(outline, pixel) or any(distance_to_path(pixel, loop) < EDGE for loop in outline), obstacle
         numbers.append(index)
     assert len(set(numbers)) == len(numbers)
     return len(numbers)
@@ -63,15 +63,15 @@ def check(garden):
         return check_obstacles(Picture(run(garden)), garden)
 
 
-# By name, the outlines are the same, and each number is on a piece of its line, in that piece's colour.
+# By name, the outlines are the same, and each number is on a piece of its group, in that piece's colour.
 def check_by_name(garden):
     picture, apart = Picture(run(garden, "--by-name")), Picture(run(garden))
     assert picture.markup("g", "obstacle") == apart.markup("g", "obstacle")
 
-    lines, pieces = model.lines(garden), []
-    for group, obstacle in zip(picture.find("g", "obstacle"), garden["obstacles"], strict=True):
-        face = str(lines[obstacle["name"]][0]), f"badge {colour(obstacle)}"
-        pieces.append((face, loops(children(group, "path", "body")[0].get("d"))))
+    groups, pieces = model.groups(garden), []
+    for drawn, obstacle in zip(picture.find("g", "obstacle"), garden["obstacles"], strict=True):
+        face = str(groups[obstacle["name"]][0]), f"badge {colour(obstacle)}"
+        pieces.append((face, loops(children(drawn, "path", "body")[0].get("d"))))
     faces = []
     for badge in picture.find("g", "badge"):
         [text] = children(badge, "text")

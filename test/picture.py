@@ -23,6 +23,10 @@ class Picture:
     def markup(self, tag, *classes):
         return [xml.tostring(each) for each in self.find(tag, *classes)]
 
+    # The rows of the list of obstacles, each with its number, name and months in leaf.
+    def rows(self):
+        return [each for each in self.find("g") if each.get("class") is None]
+
     # Every <text> element in the file's order, including those in a <g>.
     def texts(self):
         return self.root.findall(".//{*}text")
@@ -47,8 +51,8 @@ def children(parent, tag, *classes):
     return [each for each in parent.findall("{*}" + tag) if set(classes) <= set(each.get("class", "").split())]
 
 
-def title(group):
-    return group.find("{*}title").text
+def title(element):
+    return element.find("{*}title").text
 
 
 def place(element, x="x", y="y"):
@@ -59,12 +63,12 @@ def points(data):
     return [complex(float(x), float(y)) for x, y in re.findall(r"[ML](-?[\d.]+) (-?[\d.]+)", data)]
 
 
-def distance_to_line(pixel, line):
+def distance_to_path(pixel, path):
     def to_step(a, b):
         along = 0 if a == b else min(1, max(0, ((pixel - a) / (b - a)).real))
         return abs(a + (b - a) * along - pixel)
 
-    return min(to_step(a, b) for a, b in zip(line, line[1:] or line))
+    return min(to_step(a, b) for a, b in zip(path, path[1:] or path))
 
 
 def loops(data):

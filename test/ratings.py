@@ -8,7 +8,7 @@ from model import DATES, MONTHS
 from picture import Picture
 
 
-def clock(minute):
+def time_of_day(minute):
     return f"{minute // 60:02}:{minute % 60:02}"
 
 
@@ -25,11 +25,11 @@ def check_report(report, garden, months, high):
         expected.append(f"{MONTHS[month - 1]}: {model.rating(high[month])}")
         for kind in ["sunny", "dappled"]:
             if spells := model.spells(garden, datetime.date(2026, month, 15), kind):
-                expected.append(f"  {kind} " + " ".join(f"{clock(start)}-{clock(end)}" for start, end in spells))
+                expected.append(f"  {kind} " + " ".join(f"{time_of_day(start)}-{time_of_day(end)}" for start, end in spells))
 
-    lines = model.lines(garden)
-    for name in sorted(lines, key=lambda name: -model.growing_light(days, without=name)[0]):
-        number, count = lines[name]
+    groups = model.groups(garden)
+    for name in sorted(groups, key=lambda name: -model.growing_light(days, without=name)[0]):
+        number, count = groups[name]
         pieces = f", {count} pieces" if count >= 2 else ""
         expected.append(f"Without {name} ({number}){pieces}: {model.rating(days, without=name)}")
     assert report == "\n".join(expected) + "\n", (report, expected)

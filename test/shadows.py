@@ -13,7 +13,7 @@ from picture import Picture
 LIGHTS = ["sunny", "dappled", "shaded"]
 
 
-def clock(minutes):
+def hours_and_minutes(minutes):
     return f"{minutes // 60:,}:{minutes % 60:02}"
 
 
@@ -41,7 +41,7 @@ def check_months(words, days):
         chosen = [minutes for date, minutes in days.items() if title == "Year" or date.month == month]
         totals = tally(sum(chosen, Counter()))
         per_day = int(totals[0] / len(chosen) + 0.5)
-        expected += [title, *map(clock, [per_day, *totals, sum(totals)])]
+        expected += [title, *map(hours_and_minutes, [per_day, *totals, sum(totals)])]
     found = words[: words.index("Year") + 6][-len(expected) :]
     assert found == expected, (found, expected)
 
@@ -68,19 +68,19 @@ def verdict(credits, daylight, lost, is_season):
     ]
 
 
-def check_ranking(words, lines, days, is_season):
+def check_list(words, groups, days, is_season):
     minutes = sum(days.values(), Counter())
     sunny, dappled, shaded = tally(minutes)
     credits = {}
-    for name in lines:
+    for name in groups:
         after = tally(minutes, without=name)
         credits[name] = (after[0] - sunny + (after[1] - dappled) / 2, after[0] - sunny, shaded - after[2])
     found = words[words.index("Year") + 6 :][:2]
     assert found == verdict(credits, minutes.total(), dappled + shaded, is_season), (found, credits)
 
     expected = []
-    for name in sorted(lines, key=lambda name: -credits[name][0]):
-        expected += [str(lines[name][0]), name, *(clock(int(n)) for n in credits[name])]
+    for name in sorted(groups, key=lambda name: -credits[name][0]):
+        expected += [str(groups[name][0]), name, *(hours_and_minutes(int(n)) for n in credits[name])]
     found = words[words.index("Less shade") + 1 : -2]  # Two lines of notes follow the list.
     assert found == expected, (found, expected)
 
@@ -102,7 +102,7 @@ def check(garden, *flags):
         date: Counter(model.shadows(garden, date.month, sun) for sun in model.suns(garden["latitude"], date))
         for date in DATES
     }
-    lines, headlines = model.lines(garden), []
+    groups, headlines = model.groups(garden), []
     for season, months in [(None, range(1, 13)), *SEASONS.items()]:
         options = [*flags, "--season", season] if season else flags
         days = {date: year[date] for month in months for date in DATES if date.month == month}
@@ -111,7 +111,7 @@ def check(garden, *flags):
         with checking(garden, season):
             check_days(run(garden, "--days", *options), days)
             check_months(words, year)
-            check_ranking(words, lines, days, season is not None)
+            check_list(words, groups, days, season is not None)
             assert picture.markup("g", "arc") == Picture(run(garden)).markup("g", "arc")
         headlines.append(words[words.index("Year") + 6 :][:2])
     return headlines

@@ -152,10 +152,10 @@ fn Labels.number_piece(edit self, garden: Garden, index: Int) -> Bool {
   @add(badge) or @squeeze_in(badge)
 }
 
-// In axial tilts. That's 4° beyond the solstice, so that an hour's label clears the summer arcs.
+// As a multiple of the solstice's. That's 4° beyond it, so an hour's label clears the summer arcs.
 const declination_past_end = 1.17
 
-// That's about 4° too, and keeps the label nearer to its own hour line than to the next.
+// This is about 4° too, and keeps the label nearer to its own hour line than to the next.
 const hours_beside_end = 0.28
 
 // Just past the summer end of the hour line, if the line is on the chart. If there's no room, the
